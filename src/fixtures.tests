@@ -1,0 +1,4 @@
+// Short ways for tests to write their inputs.
+import time { Date }
+
+pub fn day(text: Str) -> Date { Date.parse(text) else panic("{text} isn't a date") }
