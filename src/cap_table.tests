@@ -1,0 +1,44 @@
+import ./amounts { Usd }
+import ./fixtures { grant_for, round_by, shares_for }
+
+fn CapTable.stakes(self) -> List<(Text, Int)> {
+  @holdings.values().map(holding => (holding.owner, holding.stake()))
+}
+
+fn seeded() -> CapTable {
+  var company = CapTable()
+  company.apply(shares_for("Ada", 4000))
+  company.apply(shares_for("Ben", 3000))
+  company.apply(round_by("Fund", "2025-01-01", 8_000_000, 2_000_000, reserve: 10))
+  company
+}
+
+test "a round adds the investor's shares and the reserve" {
+  company = seeded()
+  expect company.stakes() == [("Ada", 4000), ("Ben", 3000), ("Fund", 2000)]
+  expect company.reserve == 1000 and company.total == 10_000 and company.invested == 2_000_000
+}
+
+test "a grant dilutes nobody until the reserve runs out" {
+  var company = seeded()
+  company.apply(grant_for("Cy", 600, "2025-02-01"))
+  expect company.reserve == 400 and company.total == 10_000
+  company.apply(grant_for("Di", 600, "2025-03-01"))
+  expect company.reserve == 0 and company.total == 10_200
+}
+
+test "an owner has one row, however the name is capitalized" {
+  var company = seeded()
+  company.apply(grant_for("ADA", 500, "2025-02-01"))
+  company.apply(round_by("ada", "2025-03-01", 10_000_000, 1_000_000))
+  expect company.stakes() == [("Ada", 5500), ("Ben", 3000), ("Fund", 2000)]
+}
+
+test "totals that can't be counted are refused" {
+  var company = seeded()
+  most = Usd.units(Int.max_value())
+  expect company.apply(shares_for("Cy", Int.max_value())) fails :too_large
+  expect company.apply(grant_for("Cy", Int.max_value(), "2025-02-01")) fails :too_large
+  expect company.apply(round_by("Cy", "2025-02-01", most, most)) fails :too_large
+  expect company == seeded()
+}
