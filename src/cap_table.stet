@@ -2,7 +2,7 @@
 import unicode
 import ./amounts { Count, Money }
 import ./entries { Entry, Grant, Round, Shares }
-import ./pricing { Refusal, add_counts }
+import ./pricing { NewShares, Refusal, add_counts }
 
 // All that one owner has. `preferred` is the shares that were bought in rounds, for `invested`.
 pub data Holding {
@@ -41,17 +41,29 @@ pub fn CapTable.new() -> CapTable {
   CapTable { holdings: Map(), reserve: 0, total: 0, invested: 0 }
 }
 
-pub fn CapTable.apply(edit self, entry: Entry) {
+// For a round, this returns the shares that it created.
+pub fn CapTable.apply(edit self, entry: Entry) -> NewShares? {
   // Dilution comes only from new shares. Nobody ever loses one.
   claim every key, before in old @holdings {
     @holdings.get(key) is some(after) and exact_stake(after) >= exact_stake(before)
   }
 
+  claim if succeeds and entry is :round(round) {
+    created = round.terms.new_shares(old @total - old @reserve, old @reserve)
+    key = unicode.name_key(round.investor)
+    @reserve == old @reserve + created.for_reserve
+      and @total == old @total + created.for_reserve + created.for_investor
+      and @holdings.get(key) is some(investor)
+      and investor.preferred == ((old @holdings).get(key)?.preferred else 0) + created.for_investor
+  }
+
   match entry {
     :shares(shares) => @issue(shares)
     :grant(grant) => @grant(grant)
-    :round(round) => @close(round)
+    :round(round) => return @close(round)
   }
+
+  none
 }
 
 fn CapTable.issue(edit self, shares: Shares) {
@@ -69,7 +81,7 @@ fn CapTable.grant(edit self, grant: Grant) {
   holding.grants.push(grant)
 }
 
-fn CapTable.close(edit self, round: Round) {
+fn CapTable.close(edit self, round: Round) -> NewShares {
   created = round.terms.new_shares(@total - @reserve, @reserve)
   total = add_counts(@total, add_counts(created.for_investor, created.for_reserve))
   @invested = @invested.checked_add(round.terms.investment) else fail Refusal.too_large
@@ -78,6 +90,7 @@ fn CapTable.close(edit self, round: Round) {
   edit holding = holding_of(edit @holdings, round.investor)
   holding.preferred += created.for_investor
   holding.invested += round.terms.investment
+  created
 }
 
 inline fn holding_of(edit holdings: Map<Text, Holding>, owner: Str) -> edit Holding {

@@ -7,9 +7,9 @@ fn CapTable.stakes(self) -> List<(Text, Int)> {
 
 fn seeded() -> CapTable {
   var company = CapTable()
-  company.apply(shares_for("Ada", 4000))
-  company.apply(shares_for("Ben", 3000))
-  company.apply(round_by("Fund", "2025-01-01", 8_000_000, 2_000_000, reserve: 10))
+  _ = company.apply(shares_for("Ada", 4000))
+  _ = company.apply(shares_for("Ben", 3000))
+  _ = company.apply(round_by("Fund", "2025-01-01", 8_000_000, 2_000_000, reserve: 10))
   company
 }
 
@@ -21,16 +21,16 @@ test "a round adds the investor's shares and the reserve" {
 
 test "a grant dilutes nobody until the reserve runs out" {
   var company = seeded()
-  company.apply(grant_for("Cy", 600, "2025-02-01"))
+  _ = company.apply(grant_for("Cy", 600, "2025-02-01"))
   expect company.reserve == 400 and company.total == 10_000
-  company.apply(grant_for("Di", 600, "2025-03-01"))
+  _ = company.apply(grant_for("Di", 600, "2025-03-01"))
   expect company.reserve == 0 and company.total == 10_200
 }
 
 test "an owner has one row, however the name is capitalized" {
   var company = seeded()
-  company.apply(grant_for("ADA", 500, "2025-02-01"))
-  company.apply(round_by("ada", "2025-03-01", 10_000_000, 1_000_000))
+  _ = company.apply(grant_for("ADA", 500, "2025-02-01"))
+  _ = company.apply(round_by("ada", "2025-03-01", 10_000_000, 1_000_000))
   expect company.stakes() == [("Ada", 5500), ("Ben", 3000), ("Fund", 2000)]
 }
 

@@ -16,3 +16,21 @@ pub data Grant { owner: Name, options: PositiveCount, schedule: Schedule }
 pub data Round { name: Name, investor: Name, date: Date, terms: Terms }
 
 pub type Entry = shares(Shares) | grant(Grant) | round(Round)
+
+// Returns none for an entry that applies from the company's start.
+pub fn Entry.date(self) -> Date? {
+  match self {
+    :shares(_) => none
+    :grant(grant) => grant.schedule.start
+    :round(round) => round.date
+  }
+}
+
+// Names the entry in a sentence.
+pub fn Entry.title(self) -> Text {
+  match self {
+    :shares(shares) => "{shares.owner}'s shares"
+    :grant(grant) => "{grant.owner}'s grant"
+    :round(round) => round.name
+  }
+}
