@@ -1,4 +1,5 @@
 // Who holds what at one moment, and how each entry changes that.
+import time { Date }
 import unicode
 import ./amounts { Count, Money }
 import ./entries { Entry, Grant, Round, Shares }
@@ -14,6 +15,10 @@ pub data Holding {
 }
 
 pub fn Holding.options(self) -> Int { @grants.sum(grant => grant.options) }
+
+pub fn Holding.earned_options(self, date: Date) -> Int {
+  @grants.sum(grant => grant.schedule.earned(grant.options, date))
+}
 
 // A stake counts every option, whether or not it has been earned.
 pub fn Holding.stake(self) -> Int {
