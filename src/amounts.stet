@@ -73,3 +73,8 @@ pub fn percent_of(part: Int, whole: Int) -> Text {
   hundredths = 10_000.mul_div(part, whole, :half_up) else panic("a part is at most 100%")
   if hundredths == 0 { "<0.01%" } else { "{Hundredths.units(hundredths)}%" }
 }
+
+// As in "1 share" or "2,000 shares".
+pub fn counted(count: Int, noun: Str) -> Text {
+  if count == 1 { "1 {noun}" } else { "{count.with_commas()} {noun}s" }
+}

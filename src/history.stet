@@ -1,5 +1,6 @@
 // The entries in the order that they happen, and the table at each stage along the way.
 import time { Date }
+import ./amounts { PositiveCount, Usd }
 import ./cap_table { CapTable }
 import ./entries { Entry, Round }
 import ./pricing { NewShares, Refusal }
@@ -64,4 +65,31 @@ pub fn History.company_on(self, date: Date) -> CapTable {
   }
 
   company
+}
+
+// A share's price is seldom a whole number of cents, so it's kept as a fraction.
+pub data SharePrice { valuation: Usd, shares: PositiveCount }
+
+// Returns the price that the latest round had set by that stage.
+pub fn History.share_price(self, stage_index: Size) -> SharePrice? {
+  for stage in reverse @stages[..stage_index + 1] {
+    if stage.milestone is :round(closed) {
+      shares = stage.company.total - closed.created.for_investor
+      return SharePrice { valuation: closed.round.terms.valuation, shares }
+    }
+  }
+
+  none
+}
+
+// Shows what that many shares are worth, to the nearest dollar.
+pub fn SharePrice.value_of(self, count: Int) -> Text {
+  rounded = i128(@valuation.units).mul_div(count, i128(@shares) * 100, :half_up)
+    else panic("a product of two Ints fits")
+  "${rounded.text().with_commas()}"
+}
+
+pub fn SharePrice.per_share(self) -> Text {
+  price = F64(@valuation) / F64(@shares)
+  if price < 0.0001 { "under $0.0001" } else { "${price.to_fixed(4).with_commas()}" }
 }

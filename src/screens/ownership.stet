@@ -1,0 +1,188 @@
+// The grid of owners against rounds, with an explanation of the selected cell below it.
+import unicode
+import extra/term_ui as ui
+import extra/tui { Style }
+import /src/amounts { counted, dollars, percent, percent_of }
+import /src/app { App, Unit }
+import /src/cap_table { CapTable, Holding }
+import /src/history { ClosedRound, History, SharePrice, Stage }
+
+const name_width = 20
+const gap = 1
+
+type Row = owner(key: Str, name: Str) | reserve | total
+
+fn Row.title(self) -> Str {
+  match self {
+    :owner(_, name) => name
+    :reserve => "Hiring reserve"
+    :total => "Total"
+  }
+}
+
+fn Row.count_in(self, company: CapTable) -> Int {
+  match self {
+    :owner(key, _) => company.holdings.get(key)?.stake() else 0
+    :reserve => company.reserve
+    :total => company.total
+  }
+}
+
+// Nobody ever leaves the table, so the last stage has every owner.
+fn rows_of(past: History) -> List<Row> {
+  var rows = List<Row>()
+  for key, holding in past.stages[past.stages.size - 1].company.holdings {
+    rows.push(:owner(key, holding.owner))
+  }
+
+  rows + [:reserve, :total]
+}
+
+pub fn show(edit state: App) {
+  past = copy state.history
+  rows = rows_of(past)
+  ui.with_size((width, _) => grid(edit state, rows, width))
+  ui.separator()
+  ui.column(height: :fixed(5), () => {
+    ui.text(describe_cell(past, state.selected_stage, rows[state.selected_owner]), style: Style {
+      bold: true,
+    })
+
+    ui.text(describe_stage(past, state.selected_stage))
+  })
+
+  if ui.is_pressed(:left, help: "earlier") { state.move_stage(-1) }
+  if ui.is_pressed(:right, help: "later") { state.move_stage(1) }
+  if ui.is_pressed(:char('v'), help: "%/shares/value") { state.next_unit() }
+}
+
+fn grid(edit state: App, rows: [Row], width: Size) {
+  past = copy state.history
+  (first, end) = visible_stages(state, room: width - name_width - gap)
+  var columns: List<ui.TableColumn> = [ui.TableColumn { title: "Owner", width: :fixed(name_width) }]
+  for at in first..end {
+    columns.push(ui.TableColumn {
+      title: heading(past.stages[at]),
+      width: :fixed(column_width(past, at, state.unit)),
+      align: :right,
+    })
+  }
+
+  state.selected_owner = ui.table_list(
+    "grid",
+    columns,
+    rows.size,
+    state.selected_owner,
+    (row, column) => {
+      style = Style { bold: rows[row] is :total, italic: rows[row] is :reserve }
+      if column == 0 { return ui.label(rows[row].title(), style: style) }
+      at = first + column - 1
+      ui.label(
+        cell_text(past, at, rows[row], state.unit),
+        style: if at == state.selected_stage {
+          Style { ..style, color: :cyan, bold: true }
+        } else {
+          style
+        },
+        align: :right,
+      )
+    },
+  )
+
+  ui.row(style: Style { dim: true }, () => {
+    if first > 0 { ui.label("← {first} more") }
+    ui.spacer()
+    if end < past.stages.size { ui.label("{past.stages.size - end} more →") }
+  })
+}
+
+// Splits the stages into pages that fit, and returns the range of the one that's selected.
+fn visible_stages(state: App, room: Int) -> (Size, Size) {
+  var first: Size = 0, used = 0
+  for at in 0..state.history.stages.size {
+    width = column_width(state.history, at, state.unit) + gap
+    if used + width > room {
+      if at > state.selected_stage { return (first, at) }
+      (first, used) = (at, 0)
+    }
+
+    used += width
+  }
+
+  (first, state.history.stages.size)
+}
+
+// No cell is wider than the total.
+fn column_width(past: History, at: Size, unit: Unit) -> Size {
+  heading_width = min(unicode.display_width(heading(past.stages[at])), name_width)
+  max(heading_width, cell_text(past, at, :total, unit).size) + 2
+}
+
+fn heading(stage: Stage) -> Str {
+  match stage.milestone {
+    :start => "Start"
+    :round(closed) => closed.round.name
+    :later_grants => "Later grants"
+  }
+}
+
+fn cell_text(past: History, at: Size, row: Row, unit: Unit) -> Text {
+  company = past.stages[at].company
+  count = row.count_in(company)
+  if count == 0 { return "-" }
+  match unit {
+    :percent => percent_of(count, company.total)
+    :shares => count.with_commas()
+    :value => past.share_price(at)?.value_of(count) else "-"
+  }
+}
+
+fn describe_cell(past: History, at: Size, row: Row) -> Text {
+  company = past.stages[at].company
+  count = row.count_in(company)
+  if count == 0 { return "{row.title()}: nothing at this point." }
+
+  var text = "{row.title()}: "
+  if at > 0 and row.count_in(past.stages[at - 1].company) > 0 {
+    text += "{cell_text(past, at - 1, row, :percent)} → "
+  }
+
+  text += "{percent_of(count, company.total)}, "
+  text += if row is :owner(key, _) and company.holdings.get(key) is some(holding) {
+    describe_holding(holding)
+  } else {
+    counted(count, "share")
+  }
+
+  if past.share_price(at) is some(price) { text += ", worth {price.value_of(count)} on paper" }
+  text + "."
+}
+
+fn describe_holding(holding: Holding) -> Text {
+  var parts = List<Text>()
+  if holding.common > 0 { parts.push(counted(holding.common, "share")) }
+  if holding.options() > 0 { parts.push(counted(holding.options(), "option")) }
+  if holding.preferred > 0 { parts.push(counted(holding.preferred, "investor share")) }
+  parts.join(" and ")
+}
+
+fn describe_stage(past: History, at: Size) -> Text {
+  match past.stages[at].milestone {
+    :start => "Start: the shares and options from before any round."
+    :round(closed) =>
+      describe_round(closed, past.share_price(at) else panic("a round sets a price"))
+    :later_grants =>
+      "Later grants: options since the last round, which come from the reserve while it lasts."
+  }
+}
+
+fn describe_round(closed: ClosedRound, price: SharePrice) -> Text {
+  round = closed.round
+  added = closed.created.for_reserve
+  deal = "{round.name}, {round.date}: {round.investor} pays {dollars(round.terms.investment)} for "
+    + "{counted(closed.created.for_investor, "new share")} at {price.per_share()} each, on a "
+    + "pre-money valuation of {dollars(round.terms.valuation)}."
+  if added == 0 { return "{deal} The reserve needs no new shares." }
+  "{deal} The {percent(round.terms.reserve)} reserve takes {added.with_commas()} more, which costs "
+    + "the earlier owners {price.value_of(added)} of that valuation."
+}
