@@ -1,0 +1,152 @@
+// The fields that describe an entry, and how what's typed in them is read.
+import time { Date }
+import unicode
+import ./amounts {
+  Count, PositiveCount, PositiveMoney, dollars, parse_count, parse_money, parse_percent, percent,
+}
+import ./entries { Entry, Grant, Name, Round, Shares }
+import ./pricing { Terms }
+import ./vesting { Schedule }
+
+pub table Field | label: Str            | expected: Str {
+  owner         | "Owner"               | "a name"
+  shares        | "Shares"              | "a whole number above 0, such as 4,000,000 or 4m"
+  options       | "Options"             | "a whole number above 0, such as 50,000 or 50k"
+  date          | "Date"                | "a year, month and day, such as 2026-03-31"
+  months        | "Months to earn"      | "the whole months until all are earned, such as 48"
+  cliff         | "Cliff"               | "the whole months until any are earned, such as 12"
+  round_name    | "Round"               | "a name, such as Seed or Series A"
+  investor      | "Investor"            | "a name"
+  valuation     | "Pre-money valuation" | "dollars and cents above 0, such as 8,000,000 or 8m"
+  investment    | "Investment"          | "dollars and cents above 0, such as 500,000 or 500k"
+  reserve       | "Hiring reserve"      | "a percentage of the total after the round, such as 10"
+}
+
+pub type Kind = shares | grant | round
+
+fn Kind.fields(self) -> List<Field> {
+  match self {
+    :shares => [:owner, :shares]
+    :grant => [:owner, :options, :date, :months, :cliff]
+    :round => [:round_name, :investor, :valuation, :investment, :reserve, :date]
+  }
+}
+
+pub data Invalid { field: Field, message: Text }
+
+fn Field.invalid(self) -> Invalid { Invalid { field: self, message: "Enter {@expected}." } }
+
+pub data Form {
+  kind: Kind,
+  typed: Map<Field, Text>,
+  today: Date,
+  // The index of the entry that's being edited, or none for a new one.
+  replaces: Size? = none,
+  // Why the form was last refused.
+  problem: Text = "",
+}
+
+pub fn Form.new(kind: Kind, today: Date) -> Form {
+  Form { kind, typed: Map.of(kind.fields(), field => (field, Text())), today }
+}
+
+pub fn Form.for_entry(entry: Entry, index: Size, today: Date) -> Form {
+  var form = match entry {
+    :shares(shares) => filled(:shares, today, [shares.owner, shares.count.with_commas()])
+    :grant(grant) => filled(:grant, today, [
+      grant.owner,
+      grant.options.with_commas(),
+      "{grant.schedule.start}",
+      "{grant.schedule.months}",
+      "{grant.schedule.cliff_months}",
+    ])
+    :round(round) => filled(:round, today, [
+      round.name,
+      round.investor,
+      dollars(round.terms.valuation),
+      dollars(round.terms.investment),
+      percent(round.terms.reserve),
+      "{round.date}",
+    ])
+  }
+
+  form.replaces = index
+  form
+}
+
+// `texts` are in the order of the kind's fields.
+fn filled(kind: Kind, today: Date, texts: [Text]) -> Form {
+  var form = Form(kind, today)
+  for at, field in kind.fields() { form.typed[field] = texts[at] }
+  form
+}
+
+// What a field means if it's left blank. It's empty for one that has to be filled in.
+pub fn Form.default_text(self, field: Field) -> Text {
+  match field {
+    :date => "{@today}"
+    :months => "48"
+    :cliff => "12"
+    :reserve => "0%"
+    else => ""
+  }
+}
+
+// Fails at the first field that can't be read.
+pub fn Form.entry(self) -> Entry {
+  match @kind {
+    :shares => :shares(Shares { owner: @name(:owner), count: @positive_count(:shares) })
+    :grant => :grant(Grant {
+      owner: @name(:owner),
+      options: @positive_count(:options),
+      schedule: @schedule(),
+    })
+    :round => :round(Round {
+      name: @name(:round_name),
+      investor: @name(:investor),
+      terms: @terms(),
+      date: @date(),
+    })
+  }
+}
+
+fn Form.schedule(self) -> Schedule {
+  start = @date()
+  months = @count(:months)
+  cliff_months = @count(:cliff)
+  if cliff_months > months {
+    fail Invalid { field: :cliff, message: "The cliff can't be longer than the months to earn." }
+  }
+
+  Schedule { start, months, cliff_months }
+}
+
+fn Form.terms(self) -> Terms {
+  Terms {
+    valuation: @positive_money(:valuation),
+    investment: @positive_money(:investment),
+    reserve: parse_percent(@text_in(:reserve)) else fail Field.reserve.invalid(),
+  }
+}
+
+fn Form.text_in(self, field: Field) -> Text {
+  typed = unicode.trim(@typed[field])
+  if typed.is_empty() { @default_text(field) } else { typed }
+}
+
+fn Form.name(self, field: Field) -> Name { Name.of(@text_in(field)) else fail field.invalid() }
+
+fn Form.date(self) -> Date { Date.parse(@text_in(:date)) else fail Field.date.invalid() }
+
+fn Form.count(self, field: Field) -> Count {
+  parse_count(@text_in(field)) else fail field.invalid()
+}
+
+fn Form.positive_count(self, field: Field) -> PositiveCount {
+  PositiveCount.of(@count(field)) else fail field.invalid()
+}
+
+fn Form.positive_money(self, field: Field) -> PositiveMoney {
+  amount = parse_money(@text_in(field)) else fail field.invalid()
+  PositiveMoney.of(amount) else fail field.invalid()
+}
