@@ -1,23 +1,39 @@
 // The state of the interface, and what the user can do to it.
+import time { Date }
 import ./entries { Entry }
-import ./history { History }
+import ./example
+import ./form { Field, Form, Invalid, Kind }
+import ./history { History, Impossible }
+
+pub table Screen | title: Str    | key: Char {
+  ownership      | "1 Ownership" | '1'
+  entries        | "2 Entries"   | '2'
+}
 
 // What the grid's cells show.
 pub type Unit = percent | shares | value
 
 pub data App {
+  // The state is copied for each key, so its large parts are Frozen.
   history: Frozen<History>,
+  earlier_versions: List<Frozen<List<Entry>>> = [],
+  today: Date,
+  screen: Screen = :ownership,
   unit: Unit = :percent,
   selected_owner: Size = 0,
   selected_stage: Size,
+  selected_entry: Size = 0,
+  form: Form? = none,
+  // What the last key did, or why it did nothing.
+  notice: Text = "",
 }
 
-pub fn App.new(take entries: List<Entry>) -> App {
-  past = History(entries)
-  App {
-    selected_stage: past.stages.find_last_where(stage => stage.milestone is :round(_)) else 0,
-    history: Frozen.of(past),
-  }
+pub fn App.new(take past: History, today: Date) -> App {
+  App { selected_stage: latest_round(past), history: Frozen.of(past), today }
+}
+
+fn latest_round(past: History) -> Size {
+  past.stages.find_last_where(stage => stage.milestone is :round(_)) else 0
 }
 
 pub fn App.move_stage(edit self, step: Int) {
@@ -25,3 +41,76 @@ pub fn App.move_stage(edit self, step: Int) {
 }
 
 pub fn App.next_unit(edit self) { @unit = Unit.all[(Int(@unit) + 1) % Unit.all.size] }
+
+pub fn App.load_example(edit self) {
+  @change(example.all_entries()) catch _ { panic("the example works") }
+  @selected_stage = latest_round(@history)
+}
+
+pub fn App.add(edit self, kind: Kind) { @form = Form(kind, @today) }
+
+pub fn App.edit_entry(edit self, index: Size) {
+  @form = Form.for_entry(@history.entries[index], index, @today)
+}
+
+// Closes the form if what it holds is accepted. Otherwise, returns any one field that's at fault.
+pub fn App.submit_form(edit self) -> Field? {
+  var submitted = @form.take() else return none
+  var faulty: Field? = none
+  @store(submitted.entry(), submitted.replaces) catch e {
+    match e {
+      Invalid(invalid) => (submitted.problem, faulty) = (invalid.message, invalid.field)
+      Impossible(impossible) => submitted.problem = impossible.message()
+    }
+
+    @form = submitted
+  }
+
+  faulty
+}
+
+fn App.store(edit self, entry: Entry, replaces: Size?) {
+  var changed = copy @history.entries
+  if replaces is some(index) { changed[index] = entry } else { changed.push(entry) }
+  @change(changed)
+
+  index = @history.entries.find_last_where(stored => stored == entry) else panic("it was stored")
+  @selected_entry = index
+  @selected_stage = @history.stages.find_where(
+    stage => stage.milestone is :round(closed) and closed.entry_index == index
+  ) else @selected_stage
+}
+
+pub fn App.delete_entry(edit self, index: Size) {
+  var changed = copy @history.entries
+  deleted = changed.remove(index)
+  @change(changed) catch impossible {
+    @notice = "Not deleted. {impossible.message()}"
+    return
+  }
+
+  @notice = "Deleted {deleted.title()}. Press u to undo."
+}
+
+pub fn App.undo(edit self) {
+  earlier = @earlier_versions.pop() else {
+    @notice = "There's nothing to undo."
+    return
+  }
+
+  @show(History(earlier) catch _ { panic("this version worked before") })
+  @notice = "Undid the last change."
+}
+
+// Every change comes through here, so that it's checked and can be undone.
+fn App.change(edit self, take changed: List<Entry>) {
+  next = History(changed)
+  if next.entries == @history.entries { return }
+  @earlier_versions.push(Frozen.of(@history.entries))
+  @show(next)
+}
+
+fn App.show(edit self, take next: History) {
+  @selected_stage = min(@selected_stage, next.stages.size - 1)
+  @history = Frozen.of(next)
+}

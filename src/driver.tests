@@ -2,21 +2,27 @@
 import extra/term_ui as ui
 import ./app { App }
 import ./entries { Entry }
+import ./fixtures { day }
+import ./history { History }
 import ./view
 
 pub const down = "\x1b[B"
 pub const right = "\x1b[C"
 pub const left = "\x1b[D"
+pub const escape = "\x1b"
+pub const clear = "\x15"
 
 pub data Driver { state: App, session: ui.Session }
 
 pub fn Driver.new(entries: List<Entry>, size: (Int, Int) = (80, 24)) -> Driver {
-  Driver { state: App(entries), session: ui.Session.new(size) }
+  Driver { state: App(History(entries), day("2027-01-08")), session: ui.Session.new(size) }
 }
+
+pub fn Driver.entries(self) -> List<Entry> { @state.history.entries }
 
 // Types the keys, and returns the screen as one line, with a single space between its words.
 pub fn Driver.press(edit self, keys: Str) -> Text {
-  @session.send_keys(keys, uses_alt: false)
+  @session.send_keys(keys)
   edit state = @state
   frame = @session.render((edit provider) => with ui.View = edit provider { view.show(edit state) })
   frame.text().words().list().join(" ")

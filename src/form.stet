@@ -22,7 +22,11 @@ pub table Field | label: Str            | expected: Str {
   reserve       | "Hiring reserve"      | "a percentage of the total after the round, such as 10"
 }
 
-pub type Kind = shares | grant | round
+pub table Kind | title: Str {
+  shares       | "Shares owned from the start"
+  grant        | "Option grant"
+  round        | "Funding round"
+}
 
 fn Kind.fields(self) -> List<Field> {
   match self {

@@ -50,6 +50,10 @@ pub fn History.new(take entries: List<Entry>) -> History {
   History { entries, stages }
 }
 
+pub fn History.empty() -> History {
+  History([]) catch _ { panic("there's no entry to refuse") }
+}
+
 // A grant on the day of a round comes after it, so that it can draw on the new reserve.
 fn order(entry: Entry) -> (Int, Bool) {
   date = entry.date() else return (Int.min_value(), false)

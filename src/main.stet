@@ -4,10 +4,13 @@
 import cli
 import io
 import screen_io { ScreenIo }
+import system
 import terminal
+import time { Date }
+import zone
 import extra/term_ui as ui
 import ./app { App }
-import ./example
+import ./history { History }
 import ./view
 
 // Shows who owns a startup after each round, and what each would get in a sale.
@@ -29,9 +32,15 @@ fn run_on_screen(edit app: App) -> ui.Ending {
   ending
 }
 
+// This is only a form's default date, so UTC will do if the local zone is unknown.
+fn today() -> Date {
+  local = zone.local(system.time_zone()) catch _ { zone.Zone.new_utc() }
+  local.to_local(Clock.now()).date
+}
+
 fn main() -> u8 {
   _ = cli.read<Options>("captable") catch e { return cli.report(e) }
-  var app = App(example.all_entries()) catch _ { panic("the example works") }
+  var app = App(History.empty(), today())
   ending = run_on_screen(edit app) catch e {
     return io.report(1, "captable: can't use the terminal: {e}")
   }

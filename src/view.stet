@@ -1,13 +1,78 @@
 // The frame around the screens, and the keys that work on all of them.
 import extra/term_ui as ui
-import ./app { App }
+import extra/tui { Style }
+import ./app { App, Screen }
+import ./screens/entry_list
+import ./screens/form_dialog
 import ./screens/ownership
 
 pub fn show(edit state: App) {
-  ui.column(padding: (1, 0), () => {
-    ownership.show(edit state)
-    ui.key_help()
+  // A notice lasts until the next key.
+  ui.intercept_keys(_ => {
+    state.notice.clear()
+    false
   })
 
-  if ui.is_pressed(:char('q'), help: "quit") { ui.quit() }
+  ui.column(padding: (1, 0), () => {
+    screen_tabs(edit state)
+    ui.separator()
+    current_screen(edit state)
+    if not state.notice.is_empty() { ui.text(state.notice, style: Style { color: :yellow }) }
+    ui.key_help()
+    shared_keys(edit state)
+  })
+
+  form_dialog.show(edit state)
+}
+
+// The library's tabs would take Left and Right, which the screens need.
+fn screen_tabs(edit state: App) {
+  ui.row(
+    gap: 1,
+    () => for screen in Screen.all {
+      ui.row(() => {
+        is_open = screen == state.screen
+        ui.label(" {screen.title} ", style: Style { reverse: is_open, bold: is_open })
+        if ui.is_pressed(:char(screen.key)) or ui.is_clicked() { state.screen = screen }
+      })
+    },
+  )
+}
+
+fn current_screen(edit state: App) {
+  if state.history.entries.is_empty() { return welcome(edit state) }
+  match state.screen {
+    :ownership => ownership.show(edit state)
+    :entries => entry_list.show(edit state)
+  }
+}
+
+fn welcome(edit state: App) {
+  ui.column(height: :fill, gap: 1, padding: (2, 1), () => {
+    ui.text("See what an investment offer means before you sign it.", style: Style { bold: true })
+    ui.text("Press s to enter each founder's shares, g for grants and r for rounds.")
+    ui.text("Or press e to explore an example.")
+  })
+
+  if ui.is_pressed(:char('e'), help: "example") { state.load_example() }
+}
+
+fn shared_keys(edit state: App) {
+  ui.row(gap: 2, () => {
+    if shortcut('s', "add shares") { state.add(:shares) }
+    if shortcut('g', "add grant") { state.add(:grant) }
+    if shortcut('r', "add round") { state.add(:round) }
+    if shortcut('u', "undo") { state.undo() }
+    if shortcut('q', "quit") { ui.quit() }
+  })
+}
+
+// A key that draws its own help, which leaves `ui.key_help` for the keys of the open screen.
+fn shortcut(key: Char, help: Str) -> Bool {
+  ui.row(gap: 1, () => {
+    ui.label("{key}", style: Style { bold: true })
+    ui.label(help, style: ui.theme().muted)
+  })
+
+  ui.is_pressed(:char(key))
 }

@@ -41,6 +41,7 @@ fn rows_of(past: History) -> List<Row> {
 pub fn show(edit state: App) {
   past = copy state.history
   rows = rows_of(past)
+  state.selected_owner = min(state.selected_owner, rows.size - 1)
   ui.with_size((width, _) => grid(edit state, rows, width))
   ui.separator()
   ui.column(height: :fixed(5), () => {
@@ -54,6 +55,10 @@ pub fn show(edit state: App) {
   if ui.is_pressed(:left, help: "earlier") { state.move_stage(-1) }
   if ui.is_pressed(:right, help: "later") { state.move_stage(1) }
   if ui.is_pressed(:char('v'), help: "%/shares/value") { state.next_unit() }
+  if past.stages[state.selected_stage].milestone is :round(closed)
+      and ui.is_pressed(:enter, help: "edit round") {
+    state.edit_entry(closed.entry_index)
+  }
 }
 
 fn grid(edit state: App, rows: [Row], width: Size) {

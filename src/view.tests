@@ -1,0 +1,62 @@
+import ./driver { Driver, clear, down, escape, left }
+import ./example
+import ./fixtures { grant_for, round_by, shares_for }
+
+test "a company is entered from nothing" {
+  var user = Driver([])
+  expect user.press("").contains("Press s to enter each founder's shares")
+  expect user.press("sAda\r6m\r").contains("Ada 100.00%")
+  expect user.press("gQuinn\r1m\r2026-05-01\r\r\r").contains("Ada 85.71% Quinn 14.29%")
+  screen = user.press("rSeed\rFund\r8m\r2m\r10\r\r")
+  expect screen.contains("Ada 85.71% 60.00% Quinn 14.29% 10.00% Fund - 20.00%")
+  expect screen.contains("Seed, 2027-01-08")
+}
+
+test "a mistake keeps the form open, at the field to correct" {
+  var user = Driver([])
+  expect user.press("gCy\r1.5\r\r\r\r").contains("Enter a whole number above 0")
+  expect not user.press("k").contains("Enter a whole number above 0")
+  _ = user.press("\r\r\r\r")
+  expect user.entries() == [grant_for("Cy", 1500, "2027-01-08")]
+}
+
+test "an offer that can't be met is explained, and Esc drops it" {
+  var user = Driver([shares_for("Ada", 100)])
+  expect user.press("rSeed\rFund\r1m\r1m\r50\r\r").contains("Seed wouldn't work: the investor and")
+  expect not user.press(escape).contains("Seed")
+}
+
+test "a round is edited from the grid, and that can be undone" {
+  var user = Driver([])
+  expect user.press("e{left}\r{down}{down}{clear}18m\r").contains("Acorn Fund - 10.00%")
+  expect user.press("u").contains("Acorn Fund - 20.00%")
+  expect user.press("uu").contains("There's nothing to undo.") and user.entries().is_empty()
+  expect not user.press("2").contains("nothing to undo")
+}
+
+test "an entry is edited or deleted in the list, unless a round depends on it" {
+  var user =
+    Driver([shares_for("Ada", 100), shares_for("Ben", 50), round_by("A", "2025-01-01", 8, 2)])
+  expect user.press("2\r{down}0\r").contains("Start Ada 1,000 shares")
+  expect user.press("d").contains("Deleted Ada's shares.")
+  expect user.press("d").contains("Not deleted. A round wouldn't work") and user.entries().size == 2
+}
+
+test "the grid's selection survives the loss of its row and its column" {
+  var user = Driver(example.all_entries())
+  expect user.press("\x1b[F2\x1b[Fdddd1").contains("Total: 100.00%, 7,000,000 shares.")
+}
+
+test "no keys or clicks cause a panic, on a screen of any size" (
+  choices: List<u8>,
+  columns: u8,
+  rows: u8,
+) {
+  var user = Driver(example.all_entries(), size: (columns, rows % 40))
+  _ = user.press("")
+  for choice in choices {
+    events = user.session.active_events()
+    user.session.send_event(events[choice % events.size])
+    _ = user.press("")
+  }
+}
