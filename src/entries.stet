@@ -26,6 +26,8 @@ pub fn Entry.date(self) -> Date? {
   }
 }
 
+pub fn Entry.is_after(self, day: Date) -> Bool { @date() is some(date) and date > day }
+
 // Names the entry in a sentence.
 pub fn Entry.title(self) -> Text {
   match self {

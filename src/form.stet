@@ -1,4 +1,4 @@
-// The fields that describe an entry, and how what's typed in them is read.
+// The fields that describe an entry or a sale, and how what's typed in them is read.
 import time { Date }
 import unicode
 import ./amounts {
@@ -6,6 +6,7 @@ import ./amounts {
 }
 import ./entries { Entry, Grant, Name, Round, Shares }
 import ./pricing { Terms }
+import ./sale { Sale }
 import ./vesting { Schedule }
 
 pub table Field | label: Str            | expected: Str {
@@ -20,12 +21,14 @@ pub table Field | label: Str            | expected: Str {
   valuation     | "Pre-money valuation" | "dollars and cents above 0, such as 8,000,000 or 8m"
   investment    | "Investment"          | "dollars and cents above 0, such as 500,000 or 500k"
   reserve       | "Hiring reserve"      | "a percentage of the total after the round, such as 10"
+  price         | "Sale price"          | "dollars and cents, such as 50,000,000 or 50m"
 }
 
 pub table Kind | title: Str {
   shares       | "Shares owned from the start"
   grant        | "Option grant"
   round        | "Funding round"
+  sale         | "Sale"
 }
 
 fn Kind.fields(self) -> List<Field> {
@@ -33,6 +36,7 @@ fn Kind.fields(self) -> List<Field> {
     :shares => [:owner, :shares]
     :grant => [:owner, :options, :date, :months, :cliff]
     :round => [:round_name, :investor, :valuation, :investment, :reserve, :date]
+    :sale => [:price, :date]
   }
 }
 
@@ -78,6 +82,10 @@ pub fn Form.for_entry(entry: Entry, index: Size, today: Date) -> Form {
   form
 }
 
+pub fn Form.for_sale(current: Sale, today: Date) -> Form {
+  filled(:sale, today, [dollars(current.price), "{current.date}"])
+}
+
 // `texts` are in the order of the kind's fields.
 fn filled(kind: Kind, today: Date, texts: [Text]) -> Form {
   var form = Form(kind, today)
@@ -96,22 +104,33 @@ pub fn Form.default_text(self, field: Field) -> Text {
   }
 }
 
+pub type Answer = entry(Entry) | sale(Sale)
+
 // Fails at the first field that can't be read.
-pub fn Form.entry(self) -> Entry {
+pub fn Form.answer(self) -> Answer {
   match @kind {
-    :shares => :shares(Shares { owner: @name(:owner), count: @positive_count(:shares) })
-    :grant => :grant(Grant {
-      owner: @name(:owner),
-      options: @positive_count(:options),
-      schedule: @schedule(),
-    })
-    :round => :round(Round {
-      name: @name(:round_name),
-      investor: @name(:investor),
-      terms: @terms(),
-      date: @date(),
-    })
+    :shares => :entry(:shares(@shares()))
+    :grant => :entry(:grant(@grant()))
+    :round => :entry(:round(@round()))
+    :sale => :sale(@sale())
   }
+}
+
+fn Form.shares(self) -> Shares {
+  Shares { owner: @name(:owner), count: @positive_count(:shares) }
+}
+
+fn Form.grant(self) -> Grant {
+  Grant { owner: @name(:owner), options: @positive_count(:options), schedule: @schedule() }
+}
+
+fn Form.round(self) -> Round {
+  Round { name: @name(:round_name), investor: @name(:investor), terms: @terms(), date: @date() }
+}
+
+fn Form.sale(self) -> Sale {
+  price = parse_money(@text_in(:price)) else fail Field.price.invalid()
+  Sale { price, date: @date() }
 }
 
 fn Form.schedule(self) -> Schedule {

@@ -3,7 +3,10 @@ import ./fixtures { grant_for, round_by, shares_for }
 
 const today = Date { year: 2027, month: 1, day: 8 }
 
-fn entered(kind: Kind, texts: [Text]) -> Entry { filled(kind, today, texts).entry() }
+fn entered(kind: Kind, texts: [Text]) -> Entry {
+  :entry(entry) = filled(kind, today, texts).answer() else panic("that's a sale")
+  entry
+}
 
 test "each kind of entry is read from its fields" {
   expect entered(:shares, [" Ada ", "4m "]) == shares_for("Ada", 4_000_000)
@@ -30,6 +33,6 @@ test "the first field that can't be read is named" {
 
 test "opening an entry and saving it changes nothing" {
   for index, entry in example.all_entries() {
-    expect Form.for_entry(entry, index, today).entry() == entry
+    expect Form.for_entry(entry, index, today).answer() == :entry(entry)
   }
 }

@@ -64,7 +64,7 @@ fn order(entry: Entry) -> (Int, Bool) {
 pub fn History.company_on(self, date: Date) -> CapTable {
   var company = CapTable()
   for entry in @entries {
-    if entry.date() is some(entry_date) and entry_date > date { break }
+    if entry.is_after(date) { break }
     _ = company.apply(entry) catch _ { panic("`new` applied the same entries in the same order") }
   }
 

@@ -20,6 +20,21 @@ pub fn Choice.takes_percentage(self) -> Bool { @percentage > @money_back }
 
 pub data Settlement { choice: Choice, payouts: List<Payout> }
 
+pub fn Settlement.totals(self) -> Payout {
+  Payout {
+    position: Position {
+      owner: "Total",
+      common: @payouts.sum(paid => paid.position.common),
+      unearned: @payouts.sum(paid => paid.position.unearned),
+      preferred: @payouts.sum(paid => paid.position.preferred),
+      invested: @payouts.sum(paid => paid.position.invested),
+    },
+    refund: @payouts.sum(paid => paid.refund),
+    for_preferred: @payouts.sum(paid => paid.for_preferred),
+    for_common: @payouts.sum(paid => paid.for_common),
+  }
+}
+
 // Nobody has a share or an earned option.
 pub data NobodyToPay {}
 

@@ -5,6 +5,7 @@ import ./app { App, Screen }
 import ./screens/entry_list
 import ./screens/form_dialog
 import ./screens/ownership
+import ./screens/payouts
 
 pub fn show(edit state: App) {
   // A notice lasts until the next key.
@@ -44,6 +45,7 @@ fn current_screen(edit state: App) {
   match state.screen {
     :ownership => ownership.show(edit state)
     :entries => entry_list.show(edit state)
+    :sale => payouts.show(edit state)
   }
 }
 
@@ -62,6 +64,7 @@ fn shared_keys(edit state: App) {
     if shortcut('s', "add shares") { state.add(:shares) }
     if shortcut('g', "add grant") { state.add(:grant) }
     if shortcut('r', "add round") { state.add(:round) }
+    if shortcut('p', "sale price") { state.edit_sale() }
     if shortcut('u', "undo") { state.undo() }
     if shortcut('q', "quit") { ui.quit() }
   })

@@ -1,0 +1,119 @@
+// What each owner would receive in a sale, and why the investors choose as they do.
+import extra/term_ui as ui
+import extra/tui { Style }
+import /src/amounts { counted, dollars, dollars_and_cents, percent_of }
+import /src/app { App }
+import /src/history { SharePrice }
+import /src/sale { Payout, Sale, Settlement }
+
+table Column  | title: Str {
+  owner       | "Owner"
+  paid_shares | "Shares"
+  unearned    | "Unearned"
+  refund      | "Money back"
+  payout      | "Payout"
+  part        | "Of sale"
+}
+
+pub fn show(edit state: App) {
+  if ui.is_pressed(:enter, help: "set price and date") { state.edit_sale() }
+  current = state.sale else return ui.column(height: :fill, padding: (2, 1), () => {
+    ui.text("Press Enter to type a sale price and date.")
+  })
+
+  ui.label("A sale for {dollars(current.price)} on {current.date}", style: Style {
+    color: :cyan,
+    bold: true,
+  })
+
+  outcome(edit state, current)
+  if ui.is_pressed(:left, help: "a month earlier") { state.move_sale(-1) }
+  if ui.is_pressed(:right, help: "a month later") { state.move_sale(1) }
+}
+
+fn outcome(edit state: App, current: Sale) {
+  company = state.history.company_on(current.date)
+  settlement = current.settle(company) catch _ {
+    ui.text("Nobody has a share or an earned option on that date, so there's nobody to pay.")
+    return ui.spacer()
+  }
+
+  totals = settlement.totals()
+  state.selected_payout = payout_table(settlement.payouts, totals, state.selected_payout)
+  ui.separator()
+  if totals.position.preferred > 0 { explain_choice(settlement, totals) }
+  ui.text(
+    "Shares include earned options. Nothing is paid for {totals.position.unearned.with_commas()} unearned and "
+      + "{counted(company.reserve, "ungranted option")}. Payouts are before exercise costs and taxes.",
+    style: ui.theme().muted,
+  )
+
+  later = state.history.entries.count(entry => entry.is_after(current.date))
+  if later > 0 {
+    ui.text(
+      "This leaves out {later.with_noun("entry", "entries")} dated after the sale.",
+      style: Style { color: :yellow },
+    )
+  }
+}
+
+fn payout_table(payouts: [Payout], totals: Payout, selected: Size) -> Size {
+  // No number is wider than its total.
+  shown = Column.all.filter(column => column is not :refund or totals.refund > 0)
+  columns = shown.map(column => if column is :owner {
+    ui.TableColumn { title: column.title, width: :at_most(20) }
+  } else {
+    width = max(column.title.size, cell_text(totals, column, totals).size) + 1
+    ui.TableColumn { title: column.title, width: :fixed(width), align: :right }
+  })
+
+  ui.table_list("payouts", columns, payouts.size + 1, selected, (row, at) => {
+    style = Style { bold: row == payouts.size or shown[at] is :payout }
+    ui.label(
+      cell_text(payouts.get(row) else totals, shown[at], totals),
+      style: style,
+      align: columns[at].align,
+    )
+  })
+}
+
+fn cell_text(payout: Payout, column: Column, totals: Payout) -> Text {
+  position = payout.position
+  match column {
+    :owner => position.owner
+    :paid_shares => count_or_dash(position.common + position.preferred)
+    :unearned => count_or_dash(position.unearned)
+    :refund => if payout.refund == 0 { "-" } else { dollars_and_cents(payout.refund) }
+    :payout => dollars_and_cents(payout.total())
+    :part => percent_of(payout.total().units, totals.total().units)
+  }
+}
+
+fn count_or_dash(count: Int) -> Text {
+  if count == 0 { "-" } else { count.with_commas() }
+}
+
+fn explain_choice(settlement: Settlement, totals: Payout) {
+  choice = settlement.choice
+  held = totals.position
+  paid_shares = held.common + held.preferred
+  percentage = "their {percent_of(held.preferred, paid_shares)} ({dollars(choice.percentage)})"
+  money_back = if choice.money_back < held.invested {
+    "all that there is toward their {dollars(held.invested)}"
+  } else {
+    "their money back ({dollars(choice.money_back)})"
+  }
+
+  (taken, refused) = if choice.takes_percentage() {
+    (percentage, money_back)
+  } else {
+    (money_back, percentage)
+  }
+
+  ui.text("Investors take {taken}, not {refused}.", style: Style { bold: true })
+
+  average_price = SharePrice { valuation: held.invested, shares: held.preferred }
+  ui.text(
+    "Their percentage is the greater above a price of about {average_price.value_of(paid_shares)}."
+  )
+}

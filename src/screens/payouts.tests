@@ -1,0 +1,42 @@
+import /src/driver { Driver, clear, left, right }
+import /src/example
+import /src/fixtures { grant_for }
+
+test "typing a price and a date shows the payouts" {
+  var user = Driver(example.all_entries())
+  expect user.press("3").contains("Press Enter to type a sale price and date.")
+  screen = user.press("\r88.2m\r2025-09-01\r")
+  expect screen.contains("Ada 4,000,000 - $40,000,000.00 45.35%")
+  expect screen.contains("Chen 60,000 180,000 $600,000.00")
+  expect screen.contains("Total 8,820,000 180,000 $88,200,000.00 100.00%")
+  expect screen.contains("take their 22.68% ($20,000,000), not their money back ($2,000,000).")
+  expect screen.contains("above a price of about $8,820,000.")
+  expect screen.contains("180,000 unearned and 1,000,000 ungranted options")
+  expect screen.contains("This leaves out 3 entries dated after the sale.")
+}
+
+test "a small sale shows each investor's refund" {
+  var user = Driver(example.all_entries())
+  screen = user.press("p15m\r\r")
+  expect screen.contains("A sale for $15,000,000 on 2027-01-08")
+  expect screen.contains("Birch Capital 3,619,047 - $8,000,000.00 $8,000,000.00")
+  expect screen.contains("Investors take their money back ($10,000,000)")
+  expect user.press("p{clear}5m\r").contains("take all that there is toward their $10,000,000")
+  expect user.press("u").replace(" Undid the last change.", "") == screen
+}
+
+test "the arrows move the sale across a cliff" {
+  var user = Driver(example.all_entries())
+  expect user.press("p88.2m\r2025-09-01\r{left}").contains("Chen - 240,000 $0.00")
+  expect user.press("{right}{right}").contains("Chen 65,000 175,000")
+}
+
+test "the date stops at the end of the calendar" {
+  var user = Driver(example.all_entries())
+  expect user.press("p0\r9999-12-31\r{right}").contains("A sale for $0 on 9999-12-31")
+}
+
+test "it says so if there's nobody to pay" {
+  var user = Driver([grant_for("Cy", 100, "2027-01-01")])
+  expect user.press("p1m\r\r").contains("nobody to pay")
+}
