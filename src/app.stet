@@ -22,6 +22,8 @@ pub data App {
   history: Frozen<History>,
   sale: Sale? = none,
   earlier_versions: List<Version> = [],
+  has_unsaved_changes: Bool = false,
+  save_problem: Text? = none,
   today: Date,
   screen: Screen = :ownership,
   unit: Unit = :percent,
@@ -34,9 +36,16 @@ pub data App {
   notice: Text = "",
 }
 
-pub fn App.new(take past: History, today: Date) -> App {
-  App { selected_stage: latest_round(past), history: Frozen.of(past), today }
+pub fn App.new(version: Version, today: Date) -> App {
+  App {
+    history: version.history,
+    sale: version.sale,
+    today,
+    selected_stage: latest_round(version.history),
+  }
 }
+
+pub fn App.version(self) -> Version { Version { history: @history, sale: @sale } }
 
 fn latest_round(past: History) -> Size {
   past.stages.find_last_where(stage => stage.milestone is :round(_)) else 0
@@ -51,6 +60,7 @@ pub fn App.next_unit(edit self) { @unit = Unit.all[(Int(@unit) + 1) % Unit.all.s
 pub fn App.load_example(edit self) {
   @set_entries(example.all_entries()) catch _ { panic("the example works") }
   @selected_stage = latest_round(@history)
+  @notice = "This is an example. Press u to clear it."
 }
 
 pub fn App.add(edit self, kind: Kind) { @form = Form(kind, @today) }
@@ -137,11 +147,12 @@ fn App.set_sale(edit self, next: Sale) {
 
 // Every change comes through here, so that it can be undone.
 fn App.change(edit self, next: Version) {
-  @earlier_versions.push(Version { history: @history, sale: @sale })
+  @earlier_versions.push(@version())
   @show(next)
 }
 
 fn App.show(edit self, version: Version) {
   (@history, @sale) = (version.history, version.sale)
+  @has_unsaved_changes = true
   @selected_stage = min(@selected_stage, @history.stages.size - 1)
 }

@@ -1,6 +1,6 @@
 // Runs the whole view with no terminal.
 import extra/term_ui as ui
-import ./app { App }
+import ./app { App, Version }
 import ./entries { Entry }
 import ./fixtures { day }
 import ./history { History }
@@ -15,7 +15,10 @@ pub const clear = "\x15"
 pub data Driver { state: App, session: ui.Session }
 
 pub fn Driver.new(entries: List<Entry>, size: (Int, Int) = (80, 24)) -> Driver {
-  Driver { state: App(History(entries), day("2027-01-08")), session: ui.Session.new(size) }
+  Driver {
+    state: App(Version { history: Frozen.of(History(entries)), sale: none }, day("2027-01-08")),
+    session: ui.Session.new(size),
+  }
 }
 
 pub fn Driver.entries(self) -> List<Entry> { @state.history.entries }

@@ -1,4 +1,4 @@
-// captable
+// captable [FILE]
 //
 // Shows how funding rounds dilute a startup's owners, and what each would get in a sale.
 import cli
@@ -10,20 +10,37 @@ import time { Date }
 import zone
 import extra/term_ui as ui
 import ./app { App }
-import ./history { History }
+import ./storage { TableFile }
 import ./view
 
 // Shows who owns a startup after each round, and what each would get in a sale.
-data Options is cli.Cli {}
+data Options {
+  file: cli.File?,  // where the table is kept, in place of captable.json
+}
+
+Options is cli.Cli { file as "FILE" }
 
 // How long the program has to finish after a signal such as SIGTERM.
 const time_to_stop = 5s
+const save_interval = 250ms
+
+type State { app: App, file: TableFile }
+
+fn State.save_changes(edit self) {
+  if not @app.has_unsaved_changes { return }
+  @file.save(@app.version())
+  @app.has_unsaved_changes = false
+  @app.save_problem = none
+}
 
 // Takes over the terminal, runs the view until it ends, and then puts the terminal back.
-fn run_on_screen(edit app: App) -> ui.Ending {
+fn run_on_screen(edit state: State) -> ui.Ending {
   (ending, received) = terminal.full_screen(time_to_stop, screen => with ScreenIo = screen.io() {
-    ui.run(edit app, (edit draft, edit provider) => with ui.View = edit provider {
-      view.show(edit draft)
+    ui.run(edit state, (edit draft, edit provider) => with ui.View = edit provider {
+      view.show(edit draft.app)
+      if draft.app.has_unsaved_changes and ui.every("save", save_interval) {
+        draft.save_changes() catch failure { draft.app.save_problem = failure.message }
+      }
     })
   })
 
@@ -38,16 +55,27 @@ fn today() -> Date {
   local.to_local(Clock.now()).date
 }
 
+fn report(message: Str) -> u8 { io.report(1, "captable: {system.unquoted_line(message)}") }
+
 fn main() -> u8 {
-  _ = cli.read<Options>("captable") catch e { return cli.report(e) }
-  var app = App(History.empty(), today())
-  ending = run_on_screen(edit app) catch e {
-    return io.report(1, "captable: can't use the terminal: {e}")
+  options = cli.read<Options>("captable") catch e { return cli.report(e) }
+  path: Path = options.file?.path() else "captable.json"
+  (file, version) = storage.open(path) catch failure { return report(failure.message) }
+  var state = State { app: App(version, today()), file }
+  ending = some(run_on_screen(edit state)) catch e {
+    _ = report("can't use the terminal: {e}")
+    none
   }
 
-  // Save the user's work however it ended, but act on what they chose only after a quit.
+  // The work is saved however the screen ended.
+  state.save_changes() catch failure {
+    Console.print(storage.encode(state.app.version()))
+    return report("can't save the table, so it's printed above: {failure.message}")
+  }
+
   match ending {
-    :quit => 0
-    :interrupted => 130  // as a shell reports Ctrl-C
+    some(:quit) => 0
+    some(:interrupted) => 130  // as a shell reports Ctrl-C
+    none => 1
   }
 }

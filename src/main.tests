@@ -2,6 +2,8 @@
 import sockets { FakeSignals }
 import system { FakeDisk, FakeEnv, FakeLog, FakeStdin, FakeStdout }
 import unix { FakeTerminal }
+import ./entries { Entry }
+import ./fixtures { shares_for }
 
 with Env = FakeEnv.new(),
   Fs, Disk, FileInfo, FileControl = FakeDisk.new(),
@@ -36,4 +38,31 @@ test "the terminal is put back after SIGTERM" {
 test "it says so if there's no terminal" {
   Terminal.attached = false
   expect main() == 1 and Log.lines.any(line => line.contains("can't use the terminal"))
+}
+
+fn saved_entries() -> List<Entry> { storage.open("captable.json").1.history.entries }
+
+test "a change just before the end is saved, and is there at the next start" {
+  run_as_written()
+  Stdin.after(1s, "sAda\r100\r{each("q", "\x03")}")
+  _ = main()
+  Stdin.after(1s, "sBen\r50\r")
+  Signals.after(1100ms, :term)
+  _ = main()
+  expect saved_entries() == [shares_for("Ada", 100), shares_for("Ben", 50)]
+}
+
+test "a table that can't be saved says so, and is printed at the end" {
+  run_as_written()
+  Fs.free_bytes = 0
+  Stdin.after(1s, "sAda\r100\r")
+  Stdin.after(2s, "q")
+  expect main() == 1
+  expect Stdout.out.contains("Not saved") and Stdout.out.contains(`"owner": "Ada"`)
+}
+
+test "a file that isn't a table is left alone" {
+  run_as_written()
+  Fs.files["captable.json"] = copy "shopping list".bytes
+  expect main() == 1 and Fs.files["captable.json"] == "shopping list"
 }

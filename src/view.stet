@@ -19,6 +19,10 @@ pub fn show(edit state: App) {
     ui.separator()
     current_screen(edit state)
     if not state.notice.is_empty() { ui.text(state.notice, style: Style { color: :yellow }) }
+    if state.save_problem is some(problem) {
+      ui.text("Not saved: {problem}", style: ui.theme().error)
+    }
+
     ui.key_help()
     shared_keys(edit state)
   })
