@@ -6,12 +6,16 @@ import /src/app { App }
 import /src/history { SharePrice }
 import /src/sale { Payout, Sale, Settlement }
 
+const least_name_width = 12
+const widest_table = 100
+const gap = 1
+
 table Column  | title: Str {
   owner       | "Owner"
   paid_shares | "Shares"
   unearned    | "Unearned"
   refund      | "Money back"
-  payout      | "Payout"
+  payout      | "Total payout"
   part        | "Of sale"
 }
 
@@ -39,7 +43,10 @@ fn outcome(edit state: App, current: Sale) {
   }
 
   totals = settlement.totals()
-  state.selected_payout = payout_table(settlement.payouts, totals, state.selected_payout)
+  ui.with_size((width, _) => {
+    state.selected_payout = payout_table(settlement.payouts, totals, state.selected_payout, width)
+  })
+
   ui.separator()
   if totals.position.preferred > 0 { explain_choice(settlement, totals) }
   ui.text(
@@ -57,24 +64,49 @@ fn outcome(edit state: App, current: Sale) {
   }
 }
 
-fn payout_table(payouts: [Payout], totals: Payout, selected: Size) -> Size {
-  // No number is wider than its total.
-  shown = Column.all.filter(column => column is not :refund or totals.refund > 0)
-  columns = shown.map(column => if column is :owner {
-    ui.TableColumn { title: column.title, width: :at_most(20) }
-  } else {
-    width = max(column.title.size, cell_text(totals, column, totals).size) + 1
-    ui.TableColumn { title: column.title, width: :fixed(width), align: :right }
+// No number is wider than its total.
+fn column_width(column: Column, totals: Payout) -> Size {
+  if column is :owner { return least_name_width }
+  max(column.title.size, cell_text(totals, column, totals).size) + 1
+}
+
+// A narrow screen loses whole columns, so that no amount is cut short.
+fn columns_that_fit(totals: Payout, room: Size) -> List<Column> {
+  var shown = Column.all.filter(column => column is not :refund or totals.refund > 0)
+  for spare in [Column.unearned, :paid_shares, :part, :refund] {
+    if shown.sum(column => column_width(column, totals) + gap) <= room { break }
+    shown.retain(column => column != spare)
+  }
+
+  shown
+}
+
+fn payout_table(payouts: [Payout], totals: Payout, selected: Size, room: Size) -> Size {
+  shown = columns_that_fit(totals, room)
+  columns = shown.map(column => match column {
+    :owner => ui.TableColumn { title: column.title }
+    else => ui.TableColumn {
+      title: column.title,
+      width: :fixed(column_width(column, totals)),
+      align: :right,
+    }
   })
 
-  ui.table_list("payouts", columns, payouts.size + 1, selected, (row, at) => {
-    style = Style { bold: row == payouts.size or shown[at] is :payout }
-    ui.label(
-      cell_text(payouts.get(row) else totals, shown[at], totals),
-      style: style,
-      align: columns[at].align,
-    )
-  })
+  ui.table_list(
+    "payouts",
+    columns,
+    payouts.size + 1,
+    selected,
+    width: :fixed(min(room, widest_table)),
+    (row, at) => {
+      style = Style { bold: row == payouts.size or shown[at] is :payout }
+      ui.label(
+        cell_text(payouts.get(row) else totals, shown[at], totals),
+        style: style,
+        align: columns[at].align,
+      )
+    },
+  )
 }
 
 fn cell_text(payout: Payout, column: Column, totals: Payout) -> Text {

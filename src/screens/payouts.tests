@@ -40,3 +40,8 @@ test "it says so if there's nobody to pay" {
   var user = Driver([grant_for("Cy", 100, "2027-01-01")])
   expect user.press("p1m\r\r").contains("nobody to pay")
 }
+
+test "a narrow screen keeps the whole of each payout" {
+  var user = Driver(example.all_entries(), size: (each(36..=80), 40))
+  expect user.press("p15m\r\r").contains("$2,882,882.88")
+}
