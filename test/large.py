@@ -1,0 +1,66 @@
+#!/usr/bin/env python3
+"""Opens a table of 10,000 grants and 25 rounds, visits each screen, and kills the program once it
+has saved a change."""
+import fcntl
+import json
+import os
+import pty
+import select
+import struct
+import subprocess
+import termios
+import time
+
+GRANTS = 10_000
+ROUNDS = 25
+SECONDS_TO_WAIT = 30
+
+
+def large_table():
+    entries = [{"shares": {"owner": "Ada", "count": 100_000_000}}]
+    for n in range(GRANTS):
+        schedule = {"start": f"{2000 + n % ROUNDS}-06-01", "months": 48, "cliff_months": 12}
+        entries.append({"grant": {"owner": f"Hire {n}", "options": 1000, "schedule": schedule}})
+    for n in range(ROUNDS):
+        terms = {"valuation": 10_000_000 * (n + 1), "investment": 1_000_000, "reserve": 10}
+        date = f"{2000 + n}-01-01"
+        entries.append({"round": {"name": f"R{n}", "investor": "Fund", "date": date, "terms": terms}})
+    return {"entries": entries}
+
+
+def saved_table():
+    with open("large.json") as file:
+        return json.load(file)
+
+
+def press(terminal, keys, is_done):
+    started, output = time.monotonic(), b""
+    os.write(terminal, keys)
+    while not is_done(output):
+        assert time.monotonic() - started < SECONDS_TO_WAIT, f"after {keys}, it drew {output}"
+        if select.select([terminal], [], [], 0.05)[0]:
+            output += os.read(terminal, 65536)
+    print(f"{keys}: {time.monotonic() - started:.2f} s")
+
+
+with open("large.json", "w") as file:
+    json.dump(large_table(), file)
+
+terminal, device = pty.openpty()
+fcntl.ioctl(device, termios.TIOCSWINSZ, struct.pack("HHHH", 24, 80, 0, 0))
+program = subprocess.Popen(
+    [os.environ["PROGRAM"], "large.json"],
+    stdin=device,
+    stdout=device,
+    env={**os.environ, "TERM": "xterm"},
+)
+try:
+    press(terminal, b"", lambda output: b"R24" in output)
+    press(terminal, b"2", lambda output: b"cliff" in output)
+    press(terminal, b"p1b\r2024-12-31\r", lambda output: b"Unearned" in output)
+    press(terminal, b"sZed\r7\r", lambda _: len(saved_table()["entries"]) == GRANTS + ROUNDS + 2)
+finally:
+    program.kill()
+    program.wait()
+
+assert saved_table()["sale"] == {"price": 1_000_000_000, "date": "2024-12-31"}
