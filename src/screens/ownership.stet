@@ -147,12 +147,14 @@ fn describe_cell(past: History, at: Size, row: Row) -> Text {
   count = row.count_in(company)
   if count == 0 { return "{row.title()}: nothing at this point." }
 
+  stake = cell_text(past, at, row, :percent)
   var text = "{row.title()}: "
   if at > 0 and row.count_in(past.stages[at - 1].company) > 0 {
-    text += "{cell_text(past, at - 1, row, :percent)} → "
+    before = cell_text(past, at - 1, row, :percent)
+    if before != stake { text += "{before} → " }
   }
 
-  text += "{percent_of(count, company.total)}, "
+  text += "{stake}, "
   text += if row is :owner(key, _) and company.holdings.get(key) is some(holding) {
     describe_holding(holding)
   } else {

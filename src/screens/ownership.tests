@@ -21,6 +21,11 @@ test "the selected cell and its round are explained" {
   expect user.press("{left}{left}{down}").contains("Acorn Fund: nothing at this point. Start:")
 }
 
+test "a stake that hasn't changed is given once" {
+  var user = Driver(example.all_entries())
+  expect user.press(right).contains("Ada: 27.63%, 4,000,000 shares")
+}
+
 test "rounds that don't fit are on another page" {
   var user = Driver(example.all_entries(), size: (56, 24))
   expect user.press("").contains("Owner Start Seed Series A Ada")
