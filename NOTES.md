@@ -13,3 +13,20 @@
 4. Payouts add up exactly to the proceeds, and none is negative.
 5. Investors get their money back or their percentage, whichever is greater, and never both.
 6. What I've entered is never lost or overwritten without my being told.
+
+## Other rules
+- A round's reserve is rounded up to a whole share, and its investor's shares are rounded down.
+- A reserve never shrinks in a round. Ungranted options count toward the next round's requirement.
+- A grant comes out of the reserve on its date. What the reserve can't cover is newly created, and dilutes everyone.
+- On one day, rounds come first, then grants, then a sale. Rounds on the same day keep their order in the list.
+- A grant's month ends on its start's day of the month, or on the last day of a shorter month. A part of an option isn't earned.
+- Nobody leaves, and a sale doesn't speed up vesting.
+- Investors take their money back when it ties with their percentage. If the price doesn't cover it, they share the price by what each put in.
+- The investors' percentage is rounded down to a cent. Within a class, odd cents go to those who lost most by rounding, and then to the earliest owner.
+- An investor who also has common shares or earned options is paid for those beside any refund.
+- Names that differ only in case, or in spaces around them, are one owner.
+- A change is refused if a round would have no shares before it, would buy less than one share or would leave the earlier owners nothing, or if a total of shares or cents wouldn't fit in 64 bits.
+- Percentages on the screen are each rounded, so a column may not add up to exactly 100.00%.
+- A narrow terminal drops columns from the sale, and keeps the owner and the payout.
+- Undo covers entries and the sale, back to when the program started.
+- A file that isn't a valid table is left alone, and the program exits with 1.
