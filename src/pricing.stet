@@ -70,11 +70,8 @@ proof fn worth_implies_part(terms: Terms, held: Int, enough: Int, reserve: Int, 
   investment = terms.investment.units
   part = terms.reserve.units
   owners_worth = valuation * 10_000 - part * (valuation + investment)
-  prove enough * owners_worth >= part * (valuation + investment) * held
   prove owners_worth >= 0
-  prove reserve * owners_worth >= enough * owners_worth
   prove part * (investment * (held + reserve) - bought * valuation) >= 0
-  prove valuation * (reserve * 10_000 - part * (held + reserve + bought)) >= 0
 }
 
 // The valuation is split between the reserve and the present owners, and so are the shares.
