@@ -46,7 +46,7 @@ Changes are saved as you make them. If that fails, or another program has change
 NOTES.md has the finer rules.
 
 ## What's proved
-- Shares are whole numbers, and the holdings and the reserve always add up to the total. No entry reduces anyone's number of shares.
+- Shares are whole numbers, and the holdings and the reserve always add up to the total. No entry reduces anyone's count of shares plus options.
 - In a round that's accepted, the investor gets every whole share that the money buys. The reserve is at least its required percentage, and is topped up no further than to be worth that part of the post-money valuation.
 - No option is earned before its cliff, all are by the end, and an earned option stays earned.
 - A sale's payouts add up exactly to its price, and none is negative.
