@@ -13,13 +13,26 @@ pub fn Schedule.earned(self, options: Count, date: Date) -> Count {
   claim if date < @start { result == 0 }
 
   // Nothing is earned before the cliff, and everything is by the last month's anniversary.
-  claim if @start.plus_months(@cliff_months) is some(cliff) and date < cliff { result == 0 }
-  claim if @start.plus_months(@months) is some(end) and date >= end { result == options }
+  claim if not @has_served(@cliff_months, date) { result == 0 }
+  claim if @has_served(@months, date) { result == options }
+
+  // From the cliff on, each month's anniversary earns an equal part, rounded down, and nothing more
+  // is earned until the next one.
+  claim every month in @cliff_months..@months {
+    if @has_served(month, date) and not @has_served(month + 1, date) {
+      result == options * month / @months
+    }
+  }
 
   served = whole_months(@start, date)
   if served < @cliff_months { return 0 }
   if served >= @months { return options }
   options.mul_div(served, @months, :floor) else never
+}
+
+// An anniversary that's past the end of the calendar never comes.
+spec fn Schedule.has_served(self, months: Int, date: Date) -> Bool {
+  @start.plus_months(months) is some(anniversary) and anniversary <= date
 }
 
 // A month that began on the 31st ends on the last day of a shorter one, which `Date.months_until`

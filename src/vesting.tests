@@ -27,6 +27,15 @@ test "with no months to wait, options are earned on their first day" {
   expect schedule.earned(10, day("2025-03-15")) == 10
 }
 
+test "a cliff or an end that's beyond the calendar never comes" {
+  start = day("9999-01-31")
+  last = day("9999-12-31")
+  expect Schedule { start, months: 48, cliff_months: 12 }.earned(4800, last) == 0
+  expect Schedule { start, months: 48, cliff_months: 11 }.earned(4800, last) == 1100
+  most = Int.max_value()
+  expect Schedule { start, months: most, cliff_months: 0 }.earned(most, last) == 11
+}
+
 test "it matches walking through the anniversaries" (
   options: u32,
   start_offset: u8,
