@@ -29,6 +29,14 @@ test "an offer that can't be met is refused" {
   expect offer.new_shares(Int.max_value(), 0) fails :too_large
 }
 
+test "an offer that only just works is accepted" {
+  plain = Terms { valuation: 100, investment: 1, reserve: 0 }
+  expect plain.new_shares(99, 0) fails :under_one_share
+  expect plain.new_shares(99, 1) == NewShares { for_investor: 1, for_reserve: 0 }
+  expect plain.new_shares(Int.max_value(), 1) fails :too_large
+  expect plain.new_shares(Int.max_value() - 1, 1).for_investor == Int.max_value() / 100
+}
+
 test "the largest amounts are priced exactly" {
   most = Usd.units(Int.max_value())
   expect Terms { valuation: most, investment: most, reserve: 25 }.new_shares(1 << 60, 0)
