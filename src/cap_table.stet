@@ -43,24 +43,52 @@ pub type CapTable {
   claim @holdings.values().sum(holding => holding.invested.units) == @invested.units
 
 pub fn CapTable.new() -> CapTable {
+  claim result.holdings.is_empty() and result.total == 0
+
   CapTable { holdings: Map(), reserve: 0, total: 0, invested: 0 }
 }
 
 // For a round, this returns the shares that it created.
 pub fn CapTable.apply(edit self, entry: Entry) -> NewShares? {
+  spec owner_key = unicode.name_key(entry.owner())
+
   // Dilution comes only from new shares. Nobody ever loses one.
   claim every key, before in old @holdings {
     @holdings.get(key) is some(after) and exact_stake(after) >= exact_stake(before)
   }
 
-  claim if succeeds and entry is :round(round) {
-    created = round.terms.new_shares(old @total - old @reserve, old @reserve)
-    key = unicode.name_key(round.investor)
-    @reserve == old @reserve + created.for_reserve
-      and @total == old @total + created.for_reserve + created.for_investor
-      and @holdings.get(key) is some(investor)
-      and investor.preferred == ((old @holdings).get(key)?.preferred else 0) + created.for_investor
+  // The entry's owner gets just what was entered, on top of what they had.
+  claim if succeeds {
+    before = (old @holdings).get(owner_key) else Holding { owner: entry.owner() }
+    @holdings.get(owner_key) is some(after)
+      and after.owner == before.owner
+      and after.common == before.common + entry.common()
+      and after.grants == before.grants + entry.grants()
+      and after.invested.units == before.invested.units + entry.cents_invested()
+      and after.preferred == before.preferred + (result?.for_investor else 0)
   }
+
+  // Nobody else gains or loses anything.
+  claim every key: Text {
+    key == owner_key or @holdings.get(key) == (old @holdings).get(key)
+  }
+
+  // A grant draws on the reserve while it lasts, and a round is priced on all that came before it.
+  claim if succeeds {
+    match entry {
+      :shares(_) => result is none and @reserve == old @reserve
+      :grant(grant) => result is none and @reserve == max(old @reserve - grant.options, 0)
+      :round(round) => {
+        created = round.terms.new_shares(old @total - old @reserve, old @reserve)
+        result == created
+          and @reserve == old @reserve + created.for_reserve
+          and @total == old @total + created.for_reserve + created.for_investor
+      }
+    }
+  }
+
+  claim succeeds == (old self).can_take(entry)
+  claim if fails { identical(self, old self) }
 
   match entry {
     :shares(shares) => @issue(shares)
@@ -69,6 +97,17 @@ pub fn CapTable.apply(edit self, entry: Entry) -> NewShares? {
   }
 
   none
+}
+
+// Whether the entry can be priced, if it's a round, and the totals can still be counted after it.
+spec fn CapTable.can_take(self, entry: Entry) -> Bool {
+  match entry {
+    :shares(shares) => @total + shares.count <= Int.max_value()
+    :grant(grant) => @total - @reserve + grant.options <= Int.max_value()
+    :round(round) => round.terms.new_shares(@total - @reserve, @reserve) returns created
+      and @total + created.for_reserve + created.for_investor <= Int.max_value()
+      and @invested.units + round.terms.investment.units <= Int.max_value()
+  }
 }
 
 fn CapTable.issue(edit self, shares: Shares) {

@@ -34,6 +34,14 @@ test "an owner has one row, however the name is capitalized" {
   expect company.stakes() == [("Ada", 5500), ("Ben", 3000), ("Fund", 2000)]
 }
 
+test "an owner's entries of one kind add up" {
+  var company = seeded()
+  _ = company.apply(shares_for("Ben", 1000))
+  _ = company.apply(round_by(" fund", "2025-03-01", 11_000_000, 500_000))
+  expect company.stakes() == [("Ada", 4000), ("Ben", 4000), ("Fund", 2500)]
+  expect company.holdings.values().map(holding => holding.invested) == [0, 0, 2_500_000]
+}
+
 test "totals that can't be counted are refused" {
   var company = seeded()
   most = Usd.units(Int.max_value())

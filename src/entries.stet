@@ -36,3 +36,24 @@ pub fn Entry.title(self) -> Text {
     :round(round) => round.name
   }
 }
+
+// Who an entry is for, and what it credits them with.
+pub spec fn Entry.owner(self) -> Name {
+  match self {
+    :shares(shares) => shares.owner
+    :grant(grant) => grant.owner
+    :round(round) => round.investor
+  }
+}
+
+pub spec fn Entry.common(self) -> Int {
+  if self is :shares(shares) { shares.count } else { 0 }
+}
+
+pub spec fn Entry.grants(self) -> [Grant] {
+  if self is :grant(grant) { [grant] } else { [] }
+}
+
+pub spec fn Entry.cents_invested(self) -> Int {
+  if self is :round(round) { round.terms.investment.units } else { 0 }
+}
