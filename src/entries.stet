@@ -37,6 +37,18 @@ pub fn Entry.title(self) -> Text {
   }
 }
 
+// Shares come first, and the rest go by date. On one day, rounds come before grants.
+pub spec fn Entry.comes_before(self, other: Entry) -> Bool {
+  match (self, other) {
+    (_, :shares(_)) => false
+    (:shares(_), _) => true
+    (:round(a), :round(b)) => a.date < b.date
+    (:round(a), :grant(b)) => a.date <= b.schedule.start
+    (:grant(a), :round(b)) => a.schedule.start < b.date
+    (:grant(a), :grant(b)) => a.schedule.start < b.schedule.start
+  }
+}
+
 // Who an entry is for, and what it credits them with.
 pub spec fn Entry.owner(self) -> Name {
   match self {

@@ -17,6 +17,13 @@ pub type Milestone =
 pub data Stage { milestone: Milestone, company: CapTable }
 
 pub type History { pub readonly entries: List<Entry>, pub readonly stages: List<Stage> }
+  claim is_in_order(@entries)
+
+spec fn is_in_order(entries: [Entry]) -> Bool {
+  every j in 0..entries.size {
+    every i in 0..j { not entries[j].comes_before(entries[i]) }
+  }
+}
 
 // An entry that can't take effect where it stands.
 pub data Impossible { title: Text, refusal: Refusal }
@@ -24,6 +31,11 @@ pub data Impossible { title: Text, refusal: Refusal }
 pub fn Impossible.message(self) -> Text { "{@title} wouldn't work: {@refusal.message}." }
 
 pub fn History.new(take entries: List<Entry>) -> History {
+  // No entry is lost or repeated, and those that tie stay in the order that they were given.
+  claim if succeeds {
+    keeps_ties(result.entries, old entries, (a, b) => a.comes_before(b))
+  }
+
   entries.sort_by(order)
   var company = CapTable(), stages = List<Stage>()
   for entry_index, entry in entries {

@@ -25,6 +25,19 @@ test "entries can be given in any order" {
   expect History(in_order().reversed()) == History(in_order())
 }
 
+test "on one day, rounds come before grants, and each kind keeps its order" {
+  founder = shares_for("Ada", 1000)
+  rounds: List<Entry> = [round_by("Z", "2025-01-01", 8, 2), round_by("A", "2025-01-01", 8, 4)]
+  grants: List<Entry> = [grant_for("Y", 10, "2025-01-01"), grant_for("B", 20, "2025-01-01")]
+  expect History([grants[0], rounds[0], grants[1], rounds[1], founder]).entries
+    == [founder, rounds[0], rounds[1], grants[0], grants[1]]
+}
+
+test "shares come before even the earliest date" {
+  round = round_by("Fund", "0000-01-01", 8, 2)
+  expect History([round, shares_for("Ada", 1000)]).entries[1] == round
+}
+
 test "the table on a date has that day's entries, and no later ones" {
   history = History(in_order())
   expect history.company_on(day("2000-01-01")).total == 6000
