@@ -26,7 +26,15 @@ pub fn Entry.date(self) -> Date? {
   }
 }
 
-pub fn Entry.is_after(self, day: Date) -> Bool { @date() is some(date) and date > day }
+pub fn Entry.is_after(self, day: Date) -> Bool {
+  claim result == match self {
+    :shares(_) => false
+    :grant(grant) => day < grant.schedule.start
+    :round(round) => day < round.date
+  }
+
+  @date() is some(date) and date > day
+}
 
 // Names the entry in a sentence.
 pub fn Entry.title(self) -> Text {

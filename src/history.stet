@@ -1,4 +1,6 @@
 // The entries in the order that they happen, and the table at each stage along the way.
+part proofs/history
+
 import time { Date }
 import ./amounts { PositiveCount, Usd }
 import ./cap_table { CapTable }
@@ -18,11 +20,31 @@ pub data Stage { milestone: Milestone, company: CapTable }
 
 pub type History { pub readonly entries: List<Entry>, pub readonly stages: List<Stage> }
   claim is_in_order(@entries)
+  claim table_after(@entries) is not none
 
 spec fn is_in_order(entries: [Entry]) -> Bool {
   every j in 0..entries.size {
     every i in 0..j { not entries[j].comes_before(entries[i]) }
   }
+}
+
+// No entry is lost or repeated, and those that tie stay in the order that they were given.
+pub spec fn is_ordering_of(ordered: [Entry], given: [Entry]) -> Bool {
+  is_in_order(ordered) and keeps_ties(ordered, given, (a, b) => a.comes_before(b))
+}
+
+// The table that these entries lead to, or none if one of them is refused.
+pub spec fn table_after(entries: [Entry]) -> CapTable? {
+  last = entries.last() else return CapTable()
+  before = table_after(entries[..entries.size - 1]) else return none
+  applied(before, last)
+}
+
+// This lets claims call `apply`, which edits its table.
+fn applied(company: CapTable, entry: Entry) -> CapTable? {
+  var next = copy company
+  _ = next.apply(entry) catch _ { return none }
+  next
 }
 
 // An entry that can't take effect where it stands.
@@ -31,19 +53,30 @@ pub data Impossible { title: Text, refusal: Refusal }
 pub fn Impossible.message(self) -> Text { "{@title} wouldn't work: {@refusal.message}." }
 
 pub fn History.new(take entries: List<Entry>) -> History {
-  // No entry is lost or repeated, and those that tie stay in the order that they were given.
-  claim if succeeds {
-    keeps_ties(result.entries, old entries, (a, b) => a.comes_before(b))
+  claim if succeeds { is_ordering_of(result.entries, old entries) }
+
+  // They're only refused if one of them can't take effect in its turn.
+  claim if fails {
+    any ordered: List<Entry> {
+      is_ordering_of(ordered, old entries) and table_after(ordered) is none
+    }
   }
 
   entries.sort_by(order)
+  prove is_ordering_of(entries, old entries)
   var company = CapTable(), stages = List<Stage>()
   for entry_index, entry in entries {
+    invariant identical(table_after(entries[..entry_index]), some(company))
+
     if entry is :round(_) and stages.is_empty() {
       stages.push(Stage { milestone: :start, company })
     }
 
+    spec before = company
     outcome = company.apply(entry) catch refusal {
+      prove applied(before, entry) is none
+      prove table_after(entries[..entry_index + 1]) is none
+      proof refusal_is_final(entries, entry_index + 1)
       fail Impossible { title: entry.title(), refusal }
     }
 
@@ -74,13 +107,26 @@ fn order(entry: Entry) -> (Int, Bool) {
 
 // Returns the table at the end of that day, without any later round or grant.
 pub fn History.company_on(self, date: Date) -> CapTable {
+  claim identical(table_after(entries_up_to(@entries, date)), some(result))
+
   var company = CapTable()
-  for entry in @entries {
-    if entry.is_after(date) { break }
+  for at, entry in @entries {
+    invariant identical(table_after(@entries[..at]), some(company))
+    invariant every i in 0..at { not @entries[i].is_after(date) }
+
+    if entry.is_after(date) {
+      proof date_cuts_at(@entries, date, at)
+      break
+    }
+
     _ = company.apply(entry) catch _ { panic("`new` applied the same entries in the same order") }
   }
 
   company
+}
+
+pub spec fn entries_up_to(entries: [Entry], date: Date) -> [Entry] {
+  entries.filter(entry => not entry.is_after(date))
 }
 
 // A share's price is seldom a whole number of cents, so it's kept as a fraction.

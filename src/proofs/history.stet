@@ -1,0 +1,28 @@
+// Lemmas for the claims of history.stet.
+part of history
+
+// The entries up to a date are those before the first one that's after it.
+proof fn date_cuts_at(entries: [Entry], date: Date, at: Int) {
+  require is_in_order(entries), 0 <= at <= entries.size
+  require every i in 0..at { not entries[i].is_after(date) }
+  require at == entries.size or entries[at].is_after(date)
+
+  claim identical(entries_up_to(entries, date), entries[..at])
+
+  prove every i in at..entries.size { entries[i].is_after(date) } by {
+    prove not entries[i].comes_before(entries[at])
+  }
+
+  prove entries_up_to(entries[at..], date).is_empty()
+  prove identical(entries_up_to(entries[..at], date), entries[..at])
+  prove identical(entries, entries[..at] + entries[at..])
+}
+
+// Later entries can't make up for one that's refused.
+proof fn refusal_is_final(entries: [Entry], count: Int) {
+  require 0 <= count <= entries.size
+
+  claim if table_after(entries[..count]) is none { table_after(entries) is none }
+
+  if count < entries.size { refusal_is_final(entries[..entries.size - 1], count) }
+}
