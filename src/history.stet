@@ -20,7 +20,48 @@ pub data Stage { milestone: Milestone, company: CapTable }
 
 pub type History { pub readonly entries: List<Entry>, pub readonly stages: List<Stage> }
   claim is_in_order(@entries)
-  claim table_after(@entries) is not none
+  // Each stage is the table after the entries up to its milestone.
+  claim every stage in @stages { stage.follows_from(@entries) }
+  // The stages begin with the start, have each round once and in order, and cover every entry.
+  claim @stages.first() is some(first) and first.milestone is :start
+  claim staged_rounds(@stages) == round_indexes(@entries, @entries.size)
+  claim @stages.last() is some(last) and last.entry_count(@entries) == @entries.size
+
+// How many of the entries have taken effect by this stage.
+spec fn Stage.entry_count(self, entries: [Entry]) -> Int {
+  match @milestone {
+    :start => entries.find_where(entry => entry is :round(_)) else entries.size
+    :round(closed) => closed.entry_index + 1
+    :later_grants => entries.size
+  }
+}
+
+spec fn Stage.follows_from(self, entries: [Entry]) -> Bool {
+  count = @entry_count(entries)
+  count <= entries.size
+    and identical(table_after(entries[..count]), some(@company))
+    and if @milestone is :round(closed) { closed.follows_from(entries) }
+}
+
+spec fn ClosedRound.follows_from(self, entries: [Entry]) -> Bool {
+  entries.get(@entry_index) == Entry.round(@round)
+    and table_after(entries[..@entry_index]) is some(before)
+    and @round.terms.new_shares(before.total - before.reserve, before.reserve) returns created
+    and created == @created
+}
+
+spec fn staged_rounds(stages: [Stage]) -> [Int] {
+  stages.flat_map(stage => if stage.milestone is :round(closed) {
+    [Int(closed.entry_index)]
+  } else {
+    []
+  })
+}
+
+// Where the rounds are, among the first `count` entries.
+spec fn round_indexes(entries: [Entry], count: Int) -> [Int] {
+  range_list(0, count).filter(at => entries.get(at) is some(:round(_)))
+}
 
 spec fn is_in_order(entries: [Entry]) -> Bool {
   every j in 0..entries.size {
@@ -67,6 +108,16 @@ pub fn History.new(take entries: List<Entry>) -> History {
   var company = CapTable(), stages = List<Stage>()
   for entry_index, entry in entries {
     invariant identical(table_after(entries[..entry_index]), some(company))
+    invariant every stage in stages { stage.follows_from(entries) }
+    invariant staged_rounds(stages) == round_indexes(entries, entry_index)
+    invariant if stages.first() is some(first) { first.milestone is :start }
+    invariant if stages.is_empty() {
+      every i in 0..entry_index { entries[i] is not :round(_) }
+    }
+
+    invariant if entry_index > 0 and entries[entry_index - 1] is :round(_) {
+      stages.last() is some(last) and last.entry_count(entries) == entry_index
+    }
 
     if entry is :round(_) and stages.is_empty() {
       stages.push(Stage { milestone: :start, company })
@@ -127,6 +178,20 @@ pub fn History.company_on(self, date: Date) -> CapTable {
 
 pub spec fn entries_up_to(entries: [Entry], date: Date) -> [Entry] {
   entries.filter(entry => not entry.is_after(date))
+}
+
+// A sale and a column of the grid agree whenever the same entries have taken effect in both.
+pub proof fn sale_agrees_with_grid(past: History, stage_index: Size, date: Date) {
+  require stage_index < past.stages.size
+  require past.stages[stage_index].entry_count(past.entries)
+    == entries_up_to(past.entries, date).size
+
+  claim if past.company_on(date) returns company {
+    identical(company, past.stages[stage_index].company)
+  }
+
+  cut = past.entries.find_where(entry => entry.is_after(date)) else past.entries.size
+  date_cuts_at(past.entries, date, cut)
 }
 
 // A share's price is seldom a whole number of cents, so it's kept as a fraction.
