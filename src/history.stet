@@ -2,8 +2,9 @@
 part proofs/history
 
 import time { Date }
+import unicode
 import ./amounts { PositiveCount, Usd }
-import ./cap_table { CapTable }
+import ./cap_table { CapTable, Holding }
 import ./entries { Entry, Round }
 import ./pricing { NewShares, Refusal }
 
@@ -86,6 +87,33 @@ fn applied(company: CapTable, entry: Entry) -> CapTable? {
   var next = copy company
   _ = next.apply(entry) catch _ { return none }
   next
+}
+
+// Whatever else has happened, an owner has all that was entered in their name, and no more.
+pub proof fn owners_have_what_was_entered(entries: [Entry], key: Text) {
+  claim if table_after(entries) is some(company) {
+    is_sum_of(company.holdings.get(key), entries_for(entries, key))
+  }
+
+  last = entries.last() else return
+  earlier = entries[..entries.size - 1]
+  owners_have_what_was_entered(earlier, key)
+  prove identical(entries, earlier + [last])
+  prove identical(entries_for(entries, key), entries_for(earlier, key) + entries_for([last], key))
+  if table_after(earlier) is some(before) {
+    entry_adds_to_sum(before, last, key, entries_for(earlier, key))
+  }
+}
+
+spec fn entries_for(entries: [Entry], key: Text) -> [Entry] {
+  entries.filter(entry => unicode.name_key(entry.owner()) == key)
+}
+
+spec fn is_sum_of(held: Holding?, own: [Entry]) -> Bool {
+  holding = held else return own.is_empty()
+  holding.common == own.sum(entry => entry.common())
+    and holding.grants == own.flat_map(entry => entry.grants())
+    and holding.invested.units == own.sum(entry => entry.cents_invested())
 }
 
 // An entry that can't take effect where it stands.

@@ -26,3 +26,20 @@ proof fn refusal_is_final(entries: [Entry], count: Int) {
 
   if count < entries.size { refusal_is_final(entries[..entries.size - 1], count) }
 }
+
+proof fn entry_adds_to_sum(before: CapTable, entry: Entry, key: Text, own: [Entry]) {
+  require is_sum_of(before.holdings.get(key), own)
+
+  claim if applied(before, entry) is some(after) {
+    is_sum_of(after.holdings.get(key), own + entries_for([entry], key))
+  }
+
+  after = applied(before, entry) else return
+  if unicode.name_key(entry.owner()) == key {
+    prove identical(entries_for([entry], key), [entry])
+    prove is_sum_of(after.holdings.get(key), own + [entry])
+  } else {
+    prove entries_for([entry], key).is_empty()
+    prove after.holdings.get(key) == before.holdings.get(key)
+  }
+}
