@@ -41,6 +41,8 @@ pub type CapTable {
 }
   claim @holdings.values().sum(holding => exact_stake(holding)) + @reserve == @total
   claim @holdings.values().sum(holding => holding.invested.units) == @invested.units
+  // Whoever has put money in has investor shares for it, and nobody else has any.
+  claim every _, holding in @holdings { (holding.invested > 0) == (holding.preferred > 0) }
 
 pub fn CapTable.new() -> CapTable {
   claim result.holdings.is_empty() and result.total == 0

@@ -10,7 +10,13 @@ pub data Position { owner: Text, common: Count, unearned: Count, preferred: Coun
 
 pub data Payout { position: Position, refund: Usd, for_preferred: Usd, for_common: Usd }
 
-pub fn Payout.total(self) -> Usd { @refund + @for_preferred + @for_common }
+pub fn Payout.total(self) -> Usd {
+  claim result.units == @cents()
+
+  @refund + @for_preferred + @for_common
+}
+
+spec fn Payout.cents(self) -> Int { @refund.units + @for_preferred.units + @for_common.units }
 
 // The two amounts between which the investors choose, as one class.
 pub data Choice { money_back: Money, percentage: Money }
@@ -18,9 +24,63 @@ pub data Choice { money_back: Money, percentage: Money }
 // At a tie they take their money back, so that none of them makes a loss while another gains.
 pub fn Choice.takes_percentage(self) -> Bool { @percentage > @money_back }
 
-pub data Settlement { choice: Choice, payouts: List<Payout> }
+// The rules about money are on this type, so that they hold for whatever the screen is given.
+pub type Settlement {
+  pub readonly price: Money,
+  pub readonly choice: Choice,
+  pub readonly payouts: List<Payout>,
+}
+  // Payouts add up exactly to the proceeds, and none is negative.
+  claim @payouts.sum(paid => paid.cents()) == @price.units
+  claim every paid in @payouts {
+    paid.refund >= 0 and paid.for_preferred >= 0 and paid.for_common >= 0
+  }
+  // The investors choose between what they put in, as far as the price covers it, and their part of
+  // the shares and earned options.
+  claim @choice.money_back.units == min(@price.units, all_invested(@payouts))
+  claim all_common(@payouts) + all_preferred(@payouts) > 0
+    and @choice.percentage.units
+      == @price.units * all_preferred(@payouts) / (all_common(@payouts) + all_preferred(@payouts))
+  // They get the greater of those, and never both. `takes_percentage` says which they got.
+  claim refunded(@payouts) + converted(@payouts)
+    == max(@choice.money_back.units, @choice.percentage.units)
+  claim every paid in @payouts {
+    if @choice.percentage > @choice.money_back { paid.refund == 0 } else { paid.for_preferred == 0 }
+  }
+  claim @choice.takes_percentage() == (converted(@payouts) > 0)
+  // Each amount is shared out by what earns it. Unearned options have no weight in any.
+  claim every paid in @payouts {
+    held = paid.position
+    rest = @price.units - refunded(@payouts) - converted(@payouts)
+    is_in_proportion(paid.refund, refunded(@payouts), held.invested.units, all_invested(@payouts))
+      and is_in_proportion(
+        paid.for_preferred,
+        converted(@payouts),
+        held.preferred,
+        all_preferred(@payouts),
+      )
+      and is_in_proportion(paid.for_common, rest, held.common, all_common(@payouts))
+  }
+
+spec fn all_common(payouts: [Payout]) -> Int { payouts.sum(paid => paid.position.common) }
+
+spec fn all_preferred(payouts: [Payout]) -> Int { payouts.sum(paid => paid.position.preferred) }
+
+spec fn all_invested(payouts: [Payout]) -> Int { payouts.sum(paid => paid.position.invested.units) }
+
+spec fn refunded(payouts: [Payout]) -> Int { payouts.sum(paid => paid.refund.units) }
+
+spec fn converted(payouts: [Payout]) -> Int { payouts.sum(paid => paid.for_preferred.units) }
 
 pub fn Settlement.totals(self) -> Payout {
+  claim result.cents() == @price.units
+  claim result.refund.units == refunded(@payouts)
+    and result.for_preferred.units == converted(@payouts)
+  claim result.position.common == all_common(@payouts)
+    and result.position.unearned == @payouts.sum(paid => paid.position.unearned)
+    and result.position.preferred == all_preferred(@payouts)
+    and result.position.invested.units == all_invested(@payouts)
+
   Payout {
     position: Position {
       owner: "Total",
@@ -39,20 +99,41 @@ pub fn Settlement.totals(self) -> Payout {
 pub data NobodyToPay {}
 
 pub fn Sale.settle(self, company: CapTable) -> Settlement {
+  claim if succeeds { result.price == @price }
+
+  // A sale is refused only if nobody has a share or an earned option.
+  claim fails == company.holdings.values().all(holding => has_nothing_to_sell(holding, @date))
+
   // Every owner is listed, with their shares and only the options that they've earned.
   claim if succeeds {
     result.payouts.size == company.holdings.size and every i in 0..company.holdings.size {
       holding = company.holdings.values()[i]
       position = result.payouts[i].position
-      earned = holding.grants.sum(grant => grant.schedule.earned(grant.options, @date))
+      earned = earned_by(holding, @date)
       position.owner == holding.owner
         and position.common == holding.common + earned
+        and position.unearned == holding.grants.sum(grant => grant.options) - earned
         and position.preferred == holding.preferred
         and position.invested == holding.invested
     }
   }
 
+  // Someone who has only unearned options isn't paid a cent.
+  claim if succeeds {
+    every i, holding in company.holdings.values() {
+      if has_nothing_to_sell(holding, @date) { result.payouts[i].cents() == 0 }
+    }
+  }
+
   distribute(@price, company.holdings.values().map(holding => position_on(holding, @date)))
+}
+
+spec fn earned_by(holding: Holding, date: Date) -> Int {
+  holding.grants.sum(grant => grant.schedule.earned(grant.options, date))
+}
+
+spec fn has_nothing_to_sell(holding: Holding, date: Date) -> Bool {
+  holding.common == 0 and holding.preferred == 0 and earned_by(holding, date) == 0
 }
 
 fn position_on(holding: Holding, date: Date) -> Position {
@@ -67,49 +148,11 @@ fn position_on(holding: Holding, date: Date) -> Position {
 }
 
 fn distribute(price: Money, positions: [Position]) -> Settlement {
-  spec all_common = positions.sum(position => position.common)
-  spec all_preferred = positions.sum(position => position.preferred)
-  spec all_invested = positions.sum(position => position.invested.units)
-
-  claim fails == (all_common + all_preferred == 0)
-
-  // Payouts add up exactly to the proceeds, and none is negative.
+  claim fails == positions.all(position => position.common == 0 and position.preferred == 0)
   claim if succeeds {
-    result.payouts.sum(paid => paid.refund.units + paid.for_preferred.units + paid.for_common.units)
-      == price.units
-  }
-
-  claim if succeeds {
-    every paid in result.payouts {
-      paid.refund >= 0 and paid.for_preferred >= 0 and paid.for_common >= 0
-    }
-  }
-
-  // Investors get the greater of their money back and their percentage, and never both.
-  claim if succeeds {
-    result.payouts.sum(paid => paid.refund.units + paid.for_preferred.units) == max(
-      min(price.units, all_invested),
-      price.units * all_preferred / (all_common + all_preferred),
-    )
-  }
-
-  claim if succeeds {
-    result.payouts.all(paid => paid.refund == 0)
-      or result.payouts.all(paid => paid.for_preferred == 0)
-  }
-
-  // Each amount is shared out by what earns it. Unearned options have no weight in any.
-  claim if succeeds {
-    refunded = result.payouts.sum(paid => paid.refund.units)
-    converted = result.payouts.sum(paid => paid.for_preferred.units)
-    rest = price.units - refunded - converted
-    result.payouts.size == positions.size and every i in 0..positions.size {
-      paid = result.payouts[i]
-      paid.position == positions[i]
-        and is_in_proportion(paid.refund, refunded, positions[i].invested.units, all_invested)
-        and is_in_proportion(paid.for_preferred, converted, positions[i].preferred, all_preferred)
-        and is_in_proportion(paid.for_common, rest, positions[i].common, all_common)
-    }
+    result.price == price
+      and result.payouts.size == positions.size
+      and every i in 0..positions.size { result.payouts[i].position == positions[i] }
   }
 
   common = positions.map(position => Int(position.common))
@@ -144,7 +187,10 @@ fn distribute(price: Money, positions: [Position]) -> Settlement {
   prove payouts.sum(paid => paid.for_preferred.units) == to_preferred.units
   prove payouts.sum(paid => paid.for_common.units)
     == price.units - to_refund.units - to_preferred.units
-  Settlement { choice, payouts }
+  prove all_common(payouts) == common.sum()
+  prove all_preferred(payouts) == preferred.sum()
+  prove all_invested(payouts) == invested.sum()
+  Settlement { price, choice, payouts }
 }
 
 // Whether `part` is less than a cent from `amount * weight / whole`, and nothing for no weight.
