@@ -27,7 +27,7 @@ pub fn Holding.stake(self) -> Int {
   @common + @options() + @preferred
 }
 
-spec fn exact_stake(holding: Holding) -> Int {
+pub spec fn exact_stake(holding: Holding) -> Int {
   holding.common + holding.grants.sum(grant => grant.options) + holding.preferred
 }
 

@@ -1,7 +1,7 @@
 // Who gets what when the company is sold.
 import time { Date }
 import ./amounts { Count, Money, Usd }
-import ./cap_table { CapTable, Holding }
+import ./cap_table { CapTable, Holding, exact_stake }
 
 pub data Sale { price: Money, date: Date }
 
@@ -99,6 +99,7 @@ pub fn Settlement.totals(self) -> Payout {
 pub data NobodyToPay {}
 
 pub fn Sale.settle(self, company: CapTable) -> Settlement {
+  claim never panics
   claim if succeeds { result.price == @price }
 
   // A sale is refused only if nobody has a share or an earned option.
@@ -125,7 +126,12 @@ pub fn Sale.settle(self, company: CapTable) -> Settlement {
     }
   }
 
-  distribute(@price, company.holdings.values().map(holding => position_on(holding, @date)))
+  holdings = company.holdings.values()
+  prove every holding in holdings { exact_stake(holding) <= company.total }
+  positions = holdings.map(holding => position_on(holding, @date))
+  prove positions.sum(position => position.common + position.preferred)
+    <= holdings.sum(holding => exact_stake(holding))
+  distribute(@price, positions)
 }
 
 spec fn earned_by(holding: Holding, date: Date) -> Int {
@@ -137,6 +143,12 @@ spec fn has_nothing_to_sell(holding: Holding, date: Date) -> Bool {
 }
 
 fn position_on(holding: Holding, date: Date) -> Position {
+  proved require exact_stake(holding) <= Int.max_value()
+
+  claim never panics
+  claim result.common + result.preferred <= exact_stake(holding)
+
+  prove 0 <= earned_by(holding, date) <= holding.grants.sum(grant => grant.options)
   earned = holding.earned_options(date)
   Position {
     owner: holding.owner,
@@ -148,6 +160,10 @@ fn position_on(holding: Holding, date: Date) -> Position {
 }
 
 fn distribute(price: Money, positions: [Position]) -> Settlement {
+  proved require positions.sum(position => position.common + position.preferred) <= Int.max_value()
+  proved require positions.sum(position => position.invested.units) <= Int.max_value()
+
+  claim never panics
   claim fails == positions.all(position => position.common == 0 and position.preferred == 0)
   claim if succeeds {
     result.price == price
@@ -158,6 +174,11 @@ fn distribute(price: Money, positions: [Position]) -> Settlement {
   common = positions.map(position => Int(position.common))
   preferred = positions.map(position => Int(position.preferred))
   invested = positions.map(position => position.invested.units)
+  prove 0 <= common.sum() and 0 <= preferred.sum()
+  prove common.sum() + preferred.sum() <= Int.max_value()
+  proof sum_fits(common)
+  proof sum_fits(preferred)
+  proof sum_fits(invested)
   paid_shares = common.sum() + preferred.sum()
   if paid_shares == 0 { fail NobodyToPay {} }
 
@@ -170,6 +191,8 @@ fn distribute(price: Money, positions: [Position]) -> Settlement {
   to_refund: Money = if choice.takes_percentage() { 0 } else { choice.money_back }
   to_preferred: Money = if choice.takes_percentage() { choice.percentage } else { 0 }
 
+  prove if common.sum() == 0 { choice.percentage == price }
+  prove if preferred.sum() == 0 { choice.percentage == 0 }
   refunds = divide(to_refund, invested)
   for_preferred = divide(to_preferred, preferred)
   for_common = divide(price - to_refund - to_preferred, common)
@@ -193,6 +216,13 @@ fn distribute(price: Money, positions: [Position]) -> Settlement {
   Settlement { price, choice, payouts }
 }
 
+// No running total overflows on the way to a sum that fits.
+proof fn sum_fits(counts: [Int]) {
+  require counts.all(count => count >= 0), counts.sum() <= Int.max_value()
+
+  claim every end in 0..=counts.size { 0 <= counts[..end].sum() <= Int.max_value() }
+}
+
 // Whether `part` is less than a cent from `amount * weight / whole`, and nothing for no weight.
 spec fn is_in_proportion(part: Usd, amount: Int, weight: Int, whole: Int) -> Bool {
   if weight == 0 {
@@ -204,7 +234,9 @@ spec fn is_in_proportion(part: Usd, amount: Int, weight: Int, whole: Int) -> Boo
 
 fn divide(amount: Money, weights: [Int]) -> List<Usd> {
   require weights.all(weight => weight >= 0)
+  proved require amount == 0 or weights.sum() > 0
 
+  claim never panics
   claim result.size == weights.size
   claim result.sum(part => part.units) == amount.units
   claim every part in result { 0 <= part <= amount }

@@ -71,6 +71,15 @@ test "if only unearned options are held, the investors or nobody can be paid" {
   expect paid([], 100) fails NobodyToPay {}
 }
 
+test "the most shares can be sold for the most money" {
+  most = Usd.units(Int.max_value())
+  entries: List<Entry> = [
+    shares_for("Ada", 1 << 62),
+    round_by("Fund", "2025-01-01", Usd.units(1 << 62), Usd.units((1 << 62) - 1)),
+  ]
+  expect paid(entries, most) == [Usd.units(1 << 62), Usd.units((1 << 62) - 1)]
+}
+
 test "any company can be sold for any price, without a panic" (entries: List<Entry>, sale: Sale) {
   past = History(entries) catch history.Impossible(_) { return }
   settlement = sale.settle(past.company_on(sale.date)) catch NobodyToPay(_) { return }

@@ -9,6 +9,7 @@ pub data Schedule { start: Date, months: Count, cliff_months: Count }
 
 // Returns how many of `options` have been earned by the end of `date`.
 pub fn Schedule.earned(self, options: Count, date: Date) -> Count {
+  claim never panics
   claim result <= options
   claim if date < @start { result == 0 }
 
