@@ -1,92 +1,174 @@
-// Compares the whole path from entries to payouts with a slow model that counts one share at a
-// time.
+// A slow model of the whole path from entries to payouts, written from SPEC.md and NOTES.md. It
+// lives through one day at a time, and counts one share at a time. It must call none of the
+// program's rules, or a slip in one would be in both.
 import time { Date }
-import ./amounts { Hundredths, Usd }
-import ./entries { Entry }
-import ./fixtures { grant_for, round_by, shares_for }
-import ./history { History }
-import ./sale { Sale }
+import ./entries { Entry, Grant, Round, Shares }
+import ./history { Impossible }
 
-type Person = Int where 0 <= it <= 3
-type Amount = Int where 100 <= it <= 200
-type Reserve = Int where 0 <= it <= 20
-
-type Step =
-  | grant(person: Person, options: Amount)
-  | round(person: Person, investment: Amount, reserve: Reserve)
-
-type Steps = List<Step> where it.size <= 8
-
-// Steps are a year apart, and the valuation rises by this much each year.
-const first_valuation = 500
-
-fn year(index: Int) -> Date { Date { year: 2020 + index, month: 1, day: 1 } }
-
-data Model {
-  paid_common: [Int; 4] = [600, 400, 0, 0],
-  preferred: [Int; 4] = [0; 4],
-  invested: [Int; 4] = [0; 4],
-  reserve: Int = 0,
-  total: Int = 1000,
+// Money is in cents.
+pub data Owner {
+  name: Text,
+  common: Int = 0,
+  options: Int = 0,
+  earned: Int = 0,
+  preferred: Int = 0,
+  invested: Int = 0,
 }
 
-fn Model.step(edit self, step: Step, valuation: Int, years_to_sale: Int) {
-  match step {
-    :grant(person, options) => {
-      for _ in 0..options {
-        if @reserve > 0 { @reserve -= 1 } else { @total += 1 }
+pub fn Owner.stake(self) -> Int { @common + @options + @preferred }
+
+pub data Vesting { owner_index: Size, grant: Grant, months_served: Int = 0 }
+
+pub data Company { owners: List<Owner> = [], vestings: List<Vesting> = [], reserve: Int = 0 }
+
+pub fn Company.total(self) -> Int { @owners.sum(owner => owner.stake()) + @reserve }
+
+fn Company.find_or_add(edit self, name: Str) -> Size {
+  for at, owner in @owners {
+    if owner.name.trim().equals_no_case_ascii(name.trim()) { return at }
+  }
+
+  @owners.push(Owner { name })
+  @owners.size - 1
+}
+
+fn Company.issue(edit self, shares: Shares) {
+  at = @find_or_add(shares.owner)
+  @owners[at].common += shares.count
+}
+
+fn Company.grant(edit self, grant: Grant) {
+  owner_index = @find_or_add(grant.owner)
+  @vestings.push(Vesting { owner_index, grant })
+  for _ in 0..grant.options {
+    @owners[owner_index].options += 1
+    if @reserve > 0 { @reserve -= 1 }
+  }
+}
+
+fn Company.close(edit self, round: Round) {
+  pre_money = round.terms.valuation.units
+  investment = round.terms.investment.units
+  reserve_worth = (pre_money + investment) * round.terms.reserve.units
+  if @owners.is_empty() { fail Impossible { title: round.name, refusal: :no_owners } }
+  if reserve_worth >= pre_money * 10_000 {
+    fail Impossible { title: round.name, refusal: :nothing_left }
+  }
+
+  while @reserve * pre_money * 10_000 < reserve_worth * @total() { @reserve += 1 }
+  var bought = 0
+  while (bought + 1) * pre_money <= investment * @total() { bought += 1 }
+  if bought == 0 {
+    fail Impossible { title: round.name, refusal: :under_one_share }
+  }
+
+  at = @find_or_add(round.investor)
+  @owners[at].preferred += bought
+  @owners[at].invested += investment
+}
+
+fn Company.vest(edit self, today: Date) {
+  for edit owner in @owners { owner.earned = 0 }
+  for edit vesting in @vestings {
+    schedule = vesting.grant.schedule
+    is_anniversary = today.day == schedule.start.day
+      or (today.day < schedule.start.day and day_after(today).day == 1)
+    if today > schedule.start and is_anniversary { vesting.months_served += 1 }
+    @owners[vesting.owner_index].earned += vesting.earned()
+  }
+}
+
+fn Vesting.earned(self) -> Int {
+  schedule = @grant.schedule
+  if @months_served < schedule.cliff_months { return 0 }
+  if @months_served >= schedule.months { return @grant.options }
+  @grant.options * @months_served / schedule.months
+}
+
+fn day_after(date: Date) -> Date { date.plus_days(1) else panic("the days are all near") }
+
+pub data Column { title: Text, company: Company }
+
+pub data Life { columns: List<Column> = [], at_sale: Company = Company {} }
+
+pub fn live(entered: [Entry], sale_date: Date) -> Life {
+  days = (entered.filter_map(entry => entry.date()) + [sale_date]).sorted()
+  var company = Company {}, life = Life {}, today = days[0]
+  for entry in entered {
+    if entry is :shares(shares) { company.issue(shares) }
+  }
+
+  while today <= days[days.size - 1] {
+    for entry in entered {
+      if entry is :round(round) and round.date == today {
+        if life.columns.is_empty() { life.columns.push(Column { title: "Start", company }) }
+        company.close(round)
+        life.columns.push(Column { title: round.name, company })
       }
-
-      @paid_common[person] += options * min(years_to_sale, 4) / 4
     }
-    :round(person, investment, percent) => {
-      while @reserve * valuation * 100 < percent * @total * (valuation + investment) {
-        @reserve += 1
-        @total += 1
-      }
 
-      var bought = 0
-      while (bought + 1) * valuation <= investment * @total { bought += 1 }
-      @preferred[person] += bought
-      @invested[person] += investment
-      @total += bought
+    for entry in entered {
+      if entry is :grant(grant) and grant.schedule.start == today { company.grant(grant) }
     }
+
+    company.vest(today)
+    if today == sale_date { life.at_sale = company }
+    today = day_after(today)
+  }
+
+  match life.columns.last() {
+    none => life.columns.push(Column { title: "Start", company })
+    some(last) => if last.company.vestings.size < company.vestings.size {
+      life.columns.push(Column { title: "Later grants", company })
+    }
+  }
+
+  life
+}
+
+// Each list has an amount for each owner.
+pub data Proceeds {
+  money_back: Int,
+  percentage: Int,
+  refunds: List<Int>,
+  for_preferred: List<Int>,
+  for_common: List<Int>,
+}
+
+// Returns none if there's nobody to pay.
+pub fn Company.sell(self, price: Int) -> Proceeds? {
+  common = @owners.map(owner => owner.common + owner.earned)
+  preferred = @owners.map(owner => owner.preferred)
+  invested = @owners.map(owner => owner.invested)
+  if common.sum() + preferred.sum() == 0 { return none }
+
+  money_back = min(price, invested.sum())
+  percentage = price * preferred.sum() / (common.sum() + preferred.sum())
+  Proceeds {
+    money_back,
+    percentage,
+    refunds: share_out(if money_back >= percentage { money_back } else { 0 }, invested),
+    for_preferred: share_out(if money_back >= percentage { 0 } else { percentage }, preferred),
+    for_common: share_out(price - max(money_back, percentage), common),
   }
 }
 
-// In dollars, with no rounding.
-fn Model.payout(self, person: Int, price: F64) -> F64 {
-  per_share = price / F64(@paid_common.sum() + @preferred.sum())
-  refund = min(price, F64(@invested.sum()))
-  if refund == 0.0
-      or price * F64(@preferred.sum()) > refund * F64(@paid_common.sum() + @preferred.sum()) {
-    return per_share * F64(@paid_common[person] + @preferred[person])
+// Each odd cent goes to whoever is furthest short of their exact part, or to the earliest of those.
+fn share_out(cents: Int, weights: [Int]) -> List<Int> {
+  if cents == 0 { return List.filled(weights.size, 0) }
+
+  whole = weights.sum()
+  var parts = weights.map(weight => cents * weight / whole)
+  var shortfalls = weights.map(weight => cents * weight % whole)
+  while parts.sum() < cents {
+    var neediest = 0
+    for at, shortfall in shortfalls {
+      if shortfall > shortfalls[neediest] { neediest = at }
+    }
+
+    parts[neediest] += 1
+    shortfalls[neediest] -= whole
   }
 
-  refund * F64(@invested[person]) / F64(@invested.sum())
-    + (price - refund) * F64(@paid_common[person]) / F64(@paid_common.sum())
-}
-
-test "entries lead to the model's totals and payouts" (steps: Steps, price: u16, wait: u8) {
-  sale_year = Int(wait % 12)
-  var model = Model {}, entered: List<Entry> = [shares_for("0", 600), shares_for("1", 400)]
-  for index, step in steps {
-    valuation = first_valuation * (index + 1)
-    if index <= sale_year { model.step(step, valuation, sale_year - index) }
-    entered.insert(0, match step {
-      :grant(person, options) => grant_for("{person}", options, "{year(index)}")
-      :round(person, investment, percent) =>
-        round_by("{person}", "{year(index)}", Usd(valuation), Usd(investment), Hundredths(percent))
-    })
-  }
-
-  company = History(entered).company_on(year(sale_year))
-  expect company.total == model.total and company.reserve == model.reserve
-  settlement = Sale { price: Usd(price), date: year(sale_year) }.settle(company)
-  for payout in settlement.payouts {
-    person = payout.position.owner.to_int() else panic("owners are numbered")
-
-    // Up to a cent is rounded between the two classes, and another within each.
-    expect (F64(payout.total()) - model.payout(person, F64(price))).abs() < 0.03
-  }
+  parts
 }
