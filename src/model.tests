@@ -19,7 +19,13 @@ pub fn Owner.stake(self) -> Int { @common + @options + @preferred }
 
 pub data Vesting { owner_index: Size, grant: Grant, months_served: Int = 0 }
 
-pub data Company { owners: List<Owner> = [], vestings: List<Vesting> = [], reserve: Int = 0 }
+pub data Company {
+  owners: List<Owner> = [],
+  vestings: List<Vesting> = [],
+  reserve: Int = 0,
+  // The latest round's valuation, and the shares that it was divided among.
+  share_price: (Int, Int)? = none,
+}
 
 pub fn Company.total(self) -> Int { @owners.sum(owner => owner.stake()) + @reserve }
 
@@ -56,6 +62,7 @@ fn Company.close(edit self, round: Round) {
   }
 
   while @reserve * pre_money * 10_000 < reserve_worth * @total() { @reserve += 1 }
+  @share_price = (pre_money, @total())
   var bought = 0
   while (bought + 1) * pre_money <= investment * @total() { bought += 1 }
   if bought == 0 {
@@ -171,4 +178,11 @@ fn share_out(cents: Int, weights: [Int]) -> List<Int> {
   }
 
   parts
+}
+
+// A part of a whole, as the screens show it.
+pub fn percent_text(part: Int, whole: Int) -> Text {
+  if part == 0 { return "0.00%" }
+  hundredths = (part * 20_000 + whole) / (2 * whole)
+  if hundredths == 0 { "<0.01%" } else { "{hundredths / 100}.{(hundredths % 100).zero_pad(2)}%" }
 }

@@ -1,5 +1,7 @@
+import /src/cases { random_case }
 import /src/driver { Driver, down, left, right }
 import /src/example
+import /src/model { Company, live, percent_text }
 
 test "the grid has each stake after each round, as a percentage, shares or a value" {
   var user = Driver(example.all_entries())
@@ -32,4 +34,42 @@ test "rounds that don't fit are on another page" {
   expect user.press("").contains("1 more →")
   expect user.press(right).contains("Owner Later grants Ada")
   expect user.press(right).contains("← 3 more")
+}
+
+fn model_cell(company: Company, count: Int, unit: Unit) -> Text {
+  if count == 0 { return "-" }
+  match unit {
+    :percent => percent_text(count, company.total())
+    :shares => count.with_commas()
+    :value => {
+      (cents, shares) = company.share_price else return "-"
+      "${((count * cents + shares * 50) / (shares * 100)).with_commas()}"
+    }
+  }
+}
+
+fn model_row(columns: [model.Column], unit: Unit, count_in: fn(Company) -> Int) -> Text {
+  columns.map(column => model_cell(column.company, count_in(column.company), unit)).join(" ")
+}
+
+fn model_grid(columns: [model.Column], unit: Unit) -> Text {
+  var rows: List<Text> = ["Owner {columns.map(column => column.title).join(" ")}"]
+  for at, owner in columns[columns.size - 1].company.owners {
+    cells = model_row(columns, unit, company => company.owners.get(at)?.stake() else 0)
+    rows.push("{owner.name.trim()} {cells}")
+  }
+
+  rows.push("Hiring reserve {model_row(columns, unit, company => company.reserve)}")
+  rows.push("Total {model_row(columns, unit, company => company.total())}")
+  rows.join(" ")
+}
+
+test "every cell of the grid is the model's" {
+  (entered, sale) = random_case(u32(each(0..100)))
+  life = live(entered, sale.date) catch history.Impossible(_) { return }
+  var user = Driver(entered, size: (140, 24))
+  for unit in Unit.all {
+    expect user.press("").contains(model_grid(life.columns, unit))
+    _ = user.press("v")
+  }
 }

@@ -1,6 +1,8 @@
+import /src/cases { random_case }
 import /src/driver { Driver, clear, left, right }
 import /src/example
 import /src/fixtures { grant_for }
+import /src/model { Company, Proceeds, live, percent_text }
 
 test "typing a price and a date shows the payouts" {
   var user = Driver(example.all_entries())
@@ -44,4 +46,52 @@ test "it says so if there's nobody to pay" {
 test "a narrow screen keeps the whole of each payout" {
   var user = Driver(example.all_entries(), size: (each(36..=80), 40))
   expect user.press("p15m\r\r").contains("$2,882,882.88")
+}
+
+fn cents_text(cents: Int) -> Text { "${(cents / 100).with_commas()}.{(cents % 100).zero_pad(2)}" }
+
+// The cells for the owners from `first` up to `end`, added together.
+fn model_cells(company: Company, proceeds: Proceeds, price: Int, first: Size, end: Size) -> Text {
+  owners = company.owners[first..end]
+  shares = owners.sum(owner => owner.common + owner.earned + owner.preferred)
+  unearned = owners.sum(owner => owner.options - owner.earned)
+  refund = proceeds.refunds[first..end].sum()
+  total = refund + proceeds.for_preferred[first..end].sum() + proceeds.for_common[first..end].sum()
+
+  var cells = [shares, unearned].map(count => if count == 0 { "-" } else { count.with_commas() })
+  if proceeds.refunds.sum() > 0 {
+    cells.push(if refund == 0 { "-" } else { cents_text(refund) })
+  }
+
+  "{cells.join(" ")} {cents_text(total)} {percent_text(total, price)}"
+}
+
+fn model_table(company: Company, proceeds: Proceeds, price: Int) -> Text {
+  var text = "Of sale "
+  for at, owner in company.owners {
+    text += "{owner.name.trim()} {model_cells(company, proceeds, price, at, at + 1)} "
+  }
+
+  "{text}Total {model_cells(company, proceeds, price, 0, company.owners.size)}"
+}
+
+test "every cell of a sale, and the investors' choice, is the model's" {
+  (entered, offer) = random_case(u32(each(0..200)))
+  company = live(entered, offer.date).at_sale catch history.Impossible(_) { return }
+  price = offer.price.units
+  var user = Driver(entered, size: (100, 24))
+  screen = user.press("p{cents_text(price)}\r{offer.date}\r")
+  proceeds = company.sell(price) else {
+    expect screen.contains("nobody to pay")
+    return
+  }
+
+  expect screen.contains(model_table(company, proceeds, price))
+  expect screen.contains("and {company.reserve.with_commas()} ungranted")
+
+  preferred = company.owners.sum(owner => owner.preferred)
+  part =
+    percent_text(preferred, preferred + company.owners.sum(owner => owner.common + owner.earned))
+  expect screen.contains("Investors take") == (preferred > 0)
+  expect screen.contains("Investors take their {part}") == (proceeds.for_preferred.sum() > 0)
 }
