@@ -3,7 +3,7 @@ import time { Date }
 import ./entries { Entry }
 import ./example
 import ./form { Field, Form, Invalid, Kind }
-import ./history { History, Impossible }
+import ./history { History, Impossible, is_ordering_of }
 import ./sale { Sale }
 
 pub table Screen | title: Str    | key: Char {
@@ -17,23 +17,39 @@ pub type Unit = percent | shares | value
 
 pub data Version { history: Frozen<History>, sale: Sale? }
 
-pub data App {
+pub type App {
   // The state is copied for each key, so its large parts are Frozen.
-  history: Frozen<History>,
-  sale: Sale? = none,
+  pub readonly history: Frozen<History>,
+  pub readonly sale: Sale? = none,
   earlier_versions: List<Version> = [],
-  has_unsaved_changes: Bool = false,
-  save_problem: Text? = none,
+  pub readonly has_unsaved_changes: Bool = false,
+  pub save_problem: Text? = none,
   today: Date,
-  screen: Screen = :ownership,
-  unit: Unit = :percent,
-  selected_owner: Size = 0,
-  selected_stage: Size,
-  selected_entry: Size = 0,
-  selected_payout: Size = 0,
-  form: Form? = none,
+  pub screen: Screen = :ownership,
+  pub unit: Unit = :percent,
+  pub selected_owner: Size = 0,
+  pub selected_stage: Size,
+  pub selected_entry: Size = 0,
+  pub selected_payout: Size = 0,
+  pub form: Form? = none,
   // What the last key did, or why it did nothing.
-  notice: Text = "",
+  pub notice: Text = "",
+}
+  // Every change is due to be saved, until `mark_saved` says that it has been.
+  claim every method except [mark_saved] {
+    is_unchanged = identical(@history, old @history) and @sale == old @sale
+    @has_unsaved_changes or (is_unchanged and not old @has_unsaved_changes)
+  }
+  // Every change can be undone.
+  claim every method except [undo, show] {
+    before = Version { history: old @history, sale: old @sale }
+    is_unchanged = identical(@history, old @history) and @sale == old @sale
+    identical(@earlier_versions, old @earlier_versions + [before])
+      or (is_unchanged and identical(@earlier_versions, old @earlier_versions))
+  }
+
+spec fn App.is_at(self, version: Version) -> Bool {
+  identical(@history, version.history) and identical(@sale, version.sale)
 }
 
 pub fn App.new(version: Version, today: Date) -> App {
@@ -45,7 +61,18 @@ pub fn App.new(version: Version, today: Date) -> App {
   }
 }
 
-pub fn App.version(self) -> Version { Version { history: @history, sale: @sale } }
+pub fn App.version(self) -> Version {
+  claim @is_at(result)
+
+  Version { history: @history, sale: @sale }
+}
+
+pub fn App.mark_saved(edit self) {
+  claim @is_at(old @version())
+
+  @has_unsaved_changes = false
+  @save_problem = none
+}
 
 fn latest_round(past: History) -> Size {
   past.stages.find_last_where(stage => stage.milestone is :round(_)) else 0
@@ -103,6 +130,15 @@ fn App.accept(edit self, submitted: Form) {
 }
 
 fn App.store(edit self, entry: Entry, replaces: Size?) {
+  // The other entries are all kept, and a refusal changes nothing.
+  claim if succeeds {
+    before = old @history.entries
+    wanted = if replaces is some(at) { before.with_item_at(at, entry) } else { before + [entry] }
+    is_ordering_of(@history.entries, wanted) and @sale == old @sale
+  }
+
+  claim if fails { @is_at(old @version()) }
+
   var changed = copy @history.entries
   if replaces is some(index) { changed[index] = entry } else { changed.push(entry) }
   @set_entries(changed)
@@ -115,6 +151,10 @@ fn App.store(edit self, entry: Entry, replaces: Size?) {
 }
 
 pub fn App.delete_entry(edit self, index: Size) {
+  claim @is_at(old @version())
+    or is_ordering_of(@history.entries, (old @history.entries).without(index))
+  claim @sale == old @sale
+
   var changed = copy @history.entries
   deleted = changed.remove(index)
   @set_entries(changed) catch impossible {
@@ -126,6 +166,12 @@ pub fn App.delete_entry(edit self, index: Size) {
 }
 
 pub fn App.undo(edit self) {
+  claim if old @earlier_versions.is_empty() {
+    @is_at(old @version())
+  } else {
+    identical(@earlier_versions + [@version()], old @earlier_versions)
+  }
+
   earlier = @earlier_versions.pop() else {
     @notice = "There's nothing to undo."
     return
@@ -141,6 +187,8 @@ fn App.set_entries(edit self, take changed: List<Entry>) {
 }
 
 fn App.set_sale(edit self, next: Sale) {
+  claim @sale == next and identical(@history, old @history)
+
   if @sale != next { @change(Version { history: @history, sale: next }) }
   @screen = :sale
 }

@@ -24,13 +24,21 @@ Options is cli.Cli { file as "FILE" }
 const time_to_stop = 5s
 const save_interval = 250ms
 
+// There's one way to save, and no other way to count a table as saved.
+claim never uses files except [files.read, TableFile.save]
+claim never uses App.mark_saved except [State.save_changes]
+
 type State { app: App, file: TableFile }
 
 fn State.save_changes(edit self) {
+  claim if succeeds { not @app.has_unsaved_changes }
+  claim before App.mark_saved(marked) {
+    last TableFile.save(_, version) returned _ and identical(version, marked.version())
+  }
+
   if not @app.has_unsaved_changes { return }
   @file.save(@app.version())
-  @app.has_unsaved_changes = false
-  @app.save_problem = none
+  @app.mark_saved()
 }
 
 // Takes over the terminal, runs the view until it ends, and then puts the terminal back.
