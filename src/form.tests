@@ -29,10 +29,30 @@ test "the first field that can't be read is named" {
   expect entered(:grant, ["Cy", "5", "", "11", ""]) fails Invalid { field: :cliff, .. }
   expect entered(:round, ["A", "B", "0", "2", "", ""]) fails Invalid { field: :valuation, .. }
   expect entered(:round, ["A", "B", "8", "2", "101", "x"]) fails Invalid { field: :reserve, .. }
+  expect entered(:round, ["A", "B", "8", "two", "", ""]) fails Invalid { field: :investment, .. }
+  expect entered(:sale, [each("", "-1", "0.001"), ""]) fails Invalid { field: :price, .. }
 }
 
 test "opening an entry and saving it changes nothing" {
   for index, entry in example.all_entries() {
     expect Form.for_entry(entry, index, today).answer() == :entry(entry)
   }
+}
+
+test "that's so of any entry, apart from the spaces around its names" (entry: Entry) {
+  trimmed: Entry = match entry {
+    :shares(shares) => :shares(Shares { ..shares, owner: unicode.trim(shares.owner) })
+    :grant(grant) => :grant(Grant { ..grant, owner: unicode.trim(grant.owner) })
+    :round(round) => :round(Round {
+      ..round,
+      name: unicode.trim(round.name),
+      investor: unicode.trim(round.investor),
+    })
+  }
+
+  expect Form.for_entry(entry, 0, today).answer() == :entry(trimmed)
+}
+
+test "opening any sale and saving it changes nothing" (current: Sale) {
+  expect Form.for_sale(current, today).answer() == :sale(current)
 }

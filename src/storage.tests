@@ -21,6 +21,33 @@ test "a table is the same after it's saved and opened" {
   expect open("t.json").1 == sold_for(1)
 }
 
+test "so is any table, whatever its names, dates and amounts" (entries: List<Entry>, sale: Sale?) {
+  var past = History.empty()
+  for entry in entries {
+    past = History(past.entries + [entry]) catch Impossible(_) { continue }
+  }
+
+  version = Version { history: Frozen.of(past), sale }
+  var file = open("t.json").0
+  file.save(version)
+  expect open("t.json").1 == version
+}
+
+test "a file that can't be read isn't taken for an empty table" {
+  io.make_folders("t.json")
+  expect open("t.json") fails Failure { .. }
+}
+
+test "another copy's return to an earlier table isn't overwritten" {
+  var mine = open("t.json").0
+  mine.save(sold_for(1))
+  mine.save(sold_for(2))
+  var theirs = open("t.json").0
+  theirs.save(sold_for(1))
+  expect mine.save(sold_for(3)) fails Failure { .. }
+  expect open("t.json").1 == sold_for(1)
+}
+
 test "an edited file that breaks a rule is refused" {
   (good, bad) = each(
     (`"count": 4000000`, `"count": 0.5`),
