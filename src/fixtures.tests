@@ -1,5 +1,6 @@
 // Short ways for tests to write their inputs.
 import time { Date }
+import unicode
 import ./amounts { Percent, PositiveCount, PositiveMoney }
 import ./entries { Entry, Grant, Name, Round, Shares }
 import ./pricing { Terms }
@@ -24,4 +25,17 @@ pub fn round_by(
 ) -> Entry {
   terms = Terms { valuation, investment, reserve }
   :round(Round { name: "{investor} round", investor, date: day(date), terms })
+}
+
+// The entry without the spaces around its names, as a form reads it.
+pub fn trimmed(entry: Entry) -> Entry {
+  match entry {
+    :shares(shares) => :shares(Shares { ..shares, owner: unicode.trim(shares.owner) })
+    :grant(grant) => :grant(Grant { ..grant, owner: unicode.trim(grant.owner) })
+    :round(round) => :round(Round {
+      ..round,
+      name: unicode.trim(round.name),
+      investor: unicode.trim(round.investor),
+    })
+  }
 }

@@ -1,5 +1,5 @@
 import ./example
-import ./fixtures { grant_for, round_by, shares_for }
+import ./fixtures { grant_for, round_by, shares_for, trimmed }
 
 const today = Date { year: 2027, month: 1, day: 8 }
 
@@ -40,17 +40,7 @@ test "opening an entry and saving it changes nothing" {
 }
 
 test "that's so of any entry, apart from the spaces around its names" (entry: Entry) {
-  trimmed: Entry = match entry {
-    :shares(shares) => :shares(Shares { ..shares, owner: unicode.trim(shares.owner) })
-    :grant(grant) => :grant(Grant { ..grant, owner: unicode.trim(grant.owner) })
-    :round(round) => :round(Round {
-      ..round,
-      name: unicode.trim(round.name),
-      investor: unicode.trim(round.investor),
-    })
-  }
-
-  expect Form.for_entry(entry, 0, today).answer() == :entry(trimmed)
+  expect Form.for_entry(entry, 0, today).answer() == :entry(trimmed(entry))
 }
 
 test "opening any sale and saving it changes nothing" (current: Sale) {

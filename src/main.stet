@@ -65,7 +65,7 @@ fn today() -> Date {
 
 fn report(message: Str) -> u8 { io.report(1, "captable: {system.unquoted_line(message)}") }
 
-fn main() -> u8 {
+pub fn main() -> u8 {
   options = cli.read<Options>("captable") catch e { return cli.report(e) }
   path: Path = options.file?.path() else "captable.json"
   (file, version) = storage.open(path) catch failure { return report(failure.message) }

@@ -42,6 +42,20 @@ test "an entry is edited or deleted in the list, unless a round depends on it" {
   expect user.press("d").contains("Not deleted. A round wouldn't work") and user.entries().size == 2
 }
 
+// A form knows its entry by position, so it would overwrite another if the list changed under it.
+test "no key or click changes the entries behind an open form" {
+  var user = Driver([])
+  _ = user.press("e2d\r")
+  before = user.entries()
+  for event in user.session.active_events() {
+    var trial = copy user
+    trial.session.send_event(event)
+    _ = trial.press("")
+    if trial.state.form is not none { _ = trial.press("ddu") }
+    expect trial.entries() == before
+  }
+}
+
 test "the grid's selection survives the loss of its row and its column" {
   var user = Driver(example.all_entries())
   expect user.press("\x1b[F2\x1b[Fdddd1").contains("Total: 100.00%, 7,000,000 shares.")

@@ -1,0 +1,161 @@
+// These tests run whole copies of the program on a simulated machine.
+import random
+import extra/tui
+import server/scenarios { HostProcess, read_file, start_command, wait, write_file }
+import ./amounts { Usd }
+import ./app { Version }
+import ./cases { random_entry }
+import ./driver { clear, down, escape, home }
+import ./entries { Entry }
+import ./fixtures { day, trimmed }
+import ./form { Form }
+import ./history { History, Impossible }
+import ./main
+import ./sale { Sale }
+import ./storage
+
+fn start_copy() -> HostProcess {
+  program = start_command("offer.json", has_terminal: true)
+  wait(1s)
+  program
+}
+
+// Types the keys, and leaves time for a save.
+fn press(program: HostProcess, keys: Str) {
+  program.type_text(keys)
+  wait(1s)
+}
+
+fn screen_of(program: HostProcess) -> Text {
+  var pane = tui.Pane.new(80, 24, 0)
+  _ = pane.push(program.terminal_output().bytes)
+  pane.frame(0).text()
+}
+
+test "of two copies that are changed at once, one saves and the other says that it can't"
+    with scenarios {
+  scenarios.run(main.main, autostart: false, () => {
+    copies = [start_copy(), start_copy()]
+    names = ["Ada", "Ben"]
+    for at, program in copies { program.type_text("s{names[at]}\r100\r") }
+    wait(1s)
+
+    saved = read_file("offer.json") else panic("neither saved")
+    (winner, loser) = if saved.contains("Ada") { (0, 1) } else { (1, 0) }
+    expect saved.contains(names[winner]) and not saved.contains(names[loser])
+    expect not screen_of(copies[winner]).contains("Not saved")
+    expect screen_of(copies[loser]).contains("Not saved: another program has changed the file")
+
+    for program in copies { press(program, "q") }
+    expect copies[winner].exit_code() == 0 and read_file("offer.json") == saved
+    expect copies[loser].exit_code() == 1
+    expect copies[loser].stdout().contains("\"owner\": \"{names[loser]}\"")
+  })
+}
+
+test "a save is tried again until it works, and then the warning goes" with scenarios {
+  scenarios.run(main.main, autostart: false, () => {
+    program = start_copy()
+    press(program, "sAda\r100\r")
+    own = read_file("offer.json") else panic("it didn't save")
+    write_file("offer.json", "someone else's")
+    press(program, "sBen\r50\r")
+    expect screen_of(program).contains("Not saved")
+
+    write_file("offer.json", own)
+    wait(1s)
+    expect not screen_of(program).contains("Not saved")
+    expect read_file("offer.json")?.contains("Ben") == true
+  })
+}
+
+type Action = add(seed: u32) | rename(row: u8) | delete(row: u8) | sell(price: u8) | undo | kill
+type Actions = List<Action> where it.size <= 12
+
+// The versions since the program started. The last is the current one.
+data Versions { all: List<Version> }
+
+fn Versions.current(self) -> Version { @all[@all.size - 1] }
+
+fn Versions.change(edit self, entered: List<Entry>, offer: Sale?) {
+  past = History(entered) catch Impossible(_) { return }
+  next = Version { history: Frozen.of(past), sale: offer }
+  if next != @current() { @all.push(next) }
+}
+
+// Takes the action in the model, and returns the keys that take it in the program.
+fn Versions.act(edit self, action: Action) -> Text {
+  var entered = copy @current().history.entries, offer = @current().sale, keys = ""
+  match action {
+    :add(seed) => {
+      var rng = random.new(seed)
+      entry = random_entry(edit rng)
+      entered.push(trimmed(entry))
+      filled = Form.for_entry(entry, 0, day("2027-01-08"))
+      keys = "{filled.kind.name[..1]}{filled.typed.values().join("\r")}\r"
+    }
+    :rename(row) => if not entered.is_empty() {
+      at = row % entered.size
+      entered[at] = renamed(entered[at], "N{row}")
+      keys = "{select(at)}\r{clear}N{row}\r"
+    }
+    :delete(row) => if not entered.is_empty() {
+      keys = "{select(row % entered.size)}d"
+      _ = entered.remove(row % entered.size)
+    }
+    :sell(price) => {
+      offer = Sale { price: Usd(price), date: day("2030-01-01") }
+      keys = "p{clear}{price}{down}{clear}2030-01-01\r"
+    }
+    :undo => {
+      if @all.size > 1 { _ = @all.pop() }
+      return "u"
+    }
+    :kill => @all = [@current()]
+  }
+
+  @change(entered, offer)
+  keys
+}
+
+fn select(row: Int) -> Text { "2{home}{down.repeat(row)}" }
+
+fn renamed(take entry: Entry, name: Str) -> Entry {
+  match edit entry {
+    :shares(shares) => shares.owner = name
+    :grant(grant) => grant.owner = name
+    :round(round) => round.name = name
+  }
+
+  entry
+}
+
+fn check_session(actions: [Action]) {
+  empty = Version { history: Frozen.of(History.empty()), sale: none }
+  var program = start_copy(), versions = Versions { all: [empty] }
+  for action in actions {
+    press(program, versions.act(action))
+    press(program, escape)  // A refused form stays open.
+    if action is :kill {
+      program.signal(:kill)
+      program = start_copy()
+    }
+
+    saved = read_file("offer.json") else storage.encode(empty)
+    expect saved.trim() == storage.encode(versions.current())
+  }
+}
+
+test "the file follows any changes, undos and kills" (actions: Actions) with scenarios {
+  scenarios.run(main.main, autostart: false, () => check_session(actions))
+}
+
+test "a long session can be undone to its start" with scenarios {
+  var actions = List.filled_by(12, seed => Action.add(u32(seed)))
+  for row in 0..6 {
+    actions += [:rename(u8(row * 5)), :sell(u8(row)), :delete(u8(row))]
+  }
+
+  actions += List.filled(actions.size, Action.undo)
+  scenarios.run(main.main, autostart: false, () => check_session(actions))
+}
