@@ -1,6 +1,7 @@
 import /src/cases { random_case }
 import /src/driver { Driver, down, left, right }
 import /src/example
+import /src/fixtures { grant_for, round_by, shares_for }
 import /src/model { Company, live, percent_text }
 
 test "the grid has each stake after each round, as a percentage, shares or a value" {
@@ -21,6 +22,21 @@ test "the selected cell and its round are explained" {
   expect screen.contains("Acorn Fund pays $2,000,000 for 2,000,000 new shares at $1.0000 each")
   expect screen.contains("takes 1,000,000 more, which costs the earlier owners $1,000,000")
   expect user.press("{left}{left}{down}").contains("Acorn Fund: nothing at this point. Start:")
+}
+
+test "a holding of several kinds is given in parts" {
+  var user = Driver([
+    shares_for("Ada", 700),
+    grant_for("Ada", 100, "2024-01-01"),
+    round_by("Ada", "2025-01-01", 8, 2),
+  ])
+  expect user.press("").contains("700 shares and 100 options and 200 investor shares, worth $10")
+}
+
+test "a tiny share price is never shown as nothing" {
+  (shares, price) = each((80_000, "at $0.0001 each"), (800_000, "at under $0.0001 each"))
+  var user = Driver([shares_for("Ada", shares), round_by("Fund", "2025-01-01", 8, 2)])
+  expect user.press("").contains(price)
 }
 
 test "a stake that hasn't changed is given once" {
