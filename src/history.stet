@@ -98,8 +98,6 @@ pub proof fn owners_have_what_was_entered(entries: [Entry], key: Text) {
   last = entries.last() else return
   earlier = entries[..entries.size - 1]
   owners_have_what_was_entered(earlier, key)
-  prove identical(entries, earlier + [last])
-  prove identical(entries_for(entries, key), entries_for(earlier, key) + entries_for([last], key))
   if table_after(earlier) is some(before) {
     entry_adds_to_sum(before, last, key, entries_for(earlier, key))
   }

@@ -8,14 +8,6 @@ proof fn date_cuts_at(entries: [Entry], date: Date, at: Int) {
   require at == entries.size or entries[at].is_after(date)
 
   claim identical(entries_up_to(entries, date), entries[..at])
-
-  prove every i in at..entries.size { entries[i].is_after(date) } by {
-    prove not entries[i].comes_before(entries[at])
-  }
-
-  prove entries_up_to(entries[at..], date).is_empty()
-  prove identical(entries_up_to(entries[..at], date), entries[..at])
-  prove identical(entries, entries[..at] + entries[at..])
 }
 
 // Later entries can't make up for one that's refused.
