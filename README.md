@@ -46,14 +46,35 @@ Changes are saved as you make them. If that fails, or another program has change
 NOTES.md has the finer rules.
 
 ## What's proved
-- Shares are whole numbers, and the holdings and the reserve always add up to the total. No entry reduces anyone's count of shares plus options.
-- In a round that's accepted, the investor gets every whole share that the money buys. The reserve is at least its required percentage, and is topped up no further than to be worth that part of the post-money valuation.
-- No option is earned before its cliff, all are by the end, and an earned option stays earned.
-- A sale's payouts add up exactly to its price, and none is negative.
-- The investors together get the greater of their money back and their percentage, and never both.
-- Each owner's part of the refund, of the investors' percentage and of the rest is in proportion, to within a cent. Unearned and ungranted options have no part in any.
+**The table**
+- Shares are whole numbers, and the holdings and the reserve always add up to the total.
+- Each owner has exactly the common shares, grants and investment that were entered in their name. An entry changes nobody else's holding, and takes nothing from its owner.
+- A grant comes out of the reserve while that lasts.
+- A round's investor gets every whole share that the money buys, and no more. The reserve is at least its required percentage, and is topped up only as far as to be worth that part of the post-money valuation.
+- An entry is accepted unless a total would be too large to count, or it's a round that has no owners before it, leaves them nothing or buys less than one share.
+- Entries take effect in date order, with a day's rounds before its grants. None is lost or repeated, and those that tie keep their order.
+- The table is kept at the start, after each round and after the last entry. A sale's table has just the entries up to its date, and is the same as the grid's wherever they have the same entries.
 
-These cover calculations that finish. Overflow in sums, and that no money is left to a class that holds nothing, are checked at run time.
+**Options**
+- None is earned before the cliff, and all are by the end. In between, the number is the grant's part for the whole months served, rounded down. An earned option stays earned.
+
+**A sale**
+- The payouts add up exactly to the price, and none is negative. The totals are the sums of the owners' rows.
+- The investors together get the greater of their money back, as far as the price covers it, and their percentage, rounded down to a cent. They never get both, and the choice that's reported is the one that was paid.
+- Each owner's part of the refund, of the investors' percentage and of the rest is in proportion, to within a cent. Unearned and ungranted options have no part in any.
+- Each owner's unearned count is their options less those earned. Someone who has only unearned options gets nothing.
+- Any table can be settled at any price without a crash, unless nobody has a share or an earned option, when the sale is refused.
+
+**Your work**
+- Adding, replacing or deleting an entry keeps all the others.
+- Every change can be undone, and counts as unsaved until a save of the current table has succeeded. Nothing but that save writes a file.
+
+## Where the proofs stop
+- They start at an entry or a sale, and end at the numbers that a screen is given. Reading what's typed, acting on the selected row, asking for the table on the sale's date and drawing the numbers are only tested.
+- They take Stet's libraries as given, including the calendar and which names are one owner.
+- They cover calculations that finish. Pricing a round, earning options and settling a sale are also proved never to crash. Elsewhere, overflow and indexes are checked at run time.
 
 ## What's only tested
-Which rounds are refused, the monthly steps of vesting, putting entries in order and choosing those before a sale, reading what's typed, all that's drawn, undo, and saving and loading. The path from entries to payouts is also compared with a slow model.
+- **Against a slow model,** exactly, on companies whose entries share days and names: who gets an odd cent, which entry a refusal names, and every cell of the grid and the payouts, including percentages and values on paper.
+- **On a simulated machine:** that the file holds what was entered after edits, undo and kills, that a failing disk leaves the old table or the new one, that another copy's work isn't overwritten, and that a table that can't be saved is reported and printed.
+- **On examples and generated values:** reading what's typed, reading a file back, the list of entries, the explanations under the tables, and narrow screens.
