@@ -1,7 +1,7 @@
 import /src/cases { random_case }
 import /src/driver { Driver, clear, left, right }
 import /src/example
-import /src/fixtures { grant_for }
+import /src/fixtures { grant_for, shares_for }
 import /src/model { Company, Proceeds, live, percent_text }
 
 test "typing a price and a date shows the payouts" {
@@ -31,6 +31,14 @@ test "the arrows move the sale across a cliff" {
   var user = Driver(example.all_entries())
   expect user.press("p88.2m\r2025-09-01\r{left}").contains("Chen - 240,000 $0.00")
   expect user.press("{right}{right}").contains("Chen 65,000 175,000")
+}
+
+test "a sale that's moved through February and back pays what it did before" {
+  var user = Driver([shares_for("Ada", 1_000_000), grant_for("Cy", 480_000, "2026-03-31")])
+  screen = user.press("p10m\r2027-03-31\r")
+  expect screen.contains("Cy 120,000 360,000 $1,071,428.57")
+  expect user.press(left).contains("on 2027-02-28")
+  expect user.press(right) == screen
 }
 
 test "the date stops at the end of the calendar" {
