@@ -1,5 +1,5 @@
 // The state of the interface, and what the user can do to it.
-import time { Date }
+import time { Date, Day }
 import ./entries { Entry }
 import ./example
 import ./form { Field, Form, Invalid, Kind }
@@ -15,12 +15,14 @@ pub table Screen | title: Str    | key: Char {
 // What the grid's cells show.
 pub type Unit = percent | shares | value
 
-pub data Version { history: Frozen<History>, sale: Sale? }
+pub data Version { history: Frozen<History>, sale: Sale?, sale_day: Day? = none }
 
 pub type App {
   // The state is copied for each key, so its large parts are Frozen.
   pub readonly history: Frozen<History>,
   pub readonly sale: Sale? = none,
+  // The day of the month that the sale was on before it was moved. A short month may not have it.
+  sale_day: Day? = none,
   earlier_versions: List<Version> = [],
   pub readonly has_unsaved_changes: Bool = false,
   pub save_problem: Text? = none,
@@ -42,20 +44,23 @@ pub type App {
   }
   // Every change can be undone.
   claim every method except [undo, show] {
-    before = Version { history: old @history, sale: old @sale }
+    before = Version { history: old @history, sale: old @sale, sale_day: old @sale_day }
     is_unchanged = identical(@history, old @history) and @sale == old @sale
     identical(@earlier_versions, old @earlier_versions + [before])
       or (is_unchanged and identical(@earlier_versions, old @earlier_versions))
   }
 
 spec fn App.is_at(self, version: Version) -> Bool {
-  identical(@history, version.history) and identical(@sale, version.sale)
+  identical(@history, version.history)
+    and identical(@sale, version.sale)
+    and @sale_day == version.sale_day
 }
 
 pub fn App.new(version: Version, today: Date) -> App {
   App {
     history: version.history,
     sale: version.sale,
+    sale_day: version.sale_day,
     today,
     selected_stage: latest_round(version.history),
   }
@@ -64,7 +69,7 @@ pub fn App.new(version: Version, today: Date) -> App {
 pub fn App.version(self) -> Version {
   claim @is_at(result)
 
-  Version { history: @history, sale: @sale }
+  Version { history: @history, sale: @sale, sale_day: @sale_day }
 }
 
 pub fn App.mark_saved(edit self) {
@@ -101,9 +106,11 @@ pub fn App.edit_sale(edit self) {
 }
 
 pub fn App.move_sale(edit self, months: Int) {
-  if @sale is some(current) and current.date.plus_months(months) is some(date) {
-    @set_sale(Sale { ..current, date })
-  }
+  current = @sale else return
+  moved = current.date.plus_months(months) else return
+  sale_day = @sale_day else current.date.day
+  date = Date { ..moved, day: min(sale_day, time.days_in_month(moved.year, moved.month)) }
+  @change(Version { history: @history, sale: Sale { ..current, date }, sale_day })
 }
 
 // Closes the form if what it holds is accepted. Otherwise, returns any one field that's at fault.
@@ -183,13 +190,16 @@ pub fn App.undo(edit self) {
 
 fn App.set_entries(edit self, take changed: List<Entry>) {
   next = History(changed)
-  if next.entries != @history.entries { @change(Version { history: Frozen.of(next), sale: @sale }) }
+  if next.entries != @history.entries {
+    @change(Version { ..@version(), history: Frozen.of(next) })
+  }
 }
 
 fn App.set_sale(edit self, next: Sale) {
   claim @sale == next and identical(@history, old @history)
 
-  if @sale != next { @change(Version { history: @history, sale: next }) }
+  sale_day = if @sale?.date == next.date { @sale_day } else { none }
+  if @sale != next { @change(Version { history: @history, sale: next, sale_day }) }
   @screen = :sale
 }
 
@@ -200,7 +210,7 @@ fn App.change(edit self, next: Version) {
 }
 
 fn App.show(edit self, version: Version) {
-  (@history, @sale) = (version.history, version.sale)
+  (@history, @sale, @sale_day) = (version.history, version.sale, version.sale_day)
   @has_unsaved_changes = true
   @selected_stage = min(@selected_stage, @history.stages.size - 1)
 }
