@@ -24,6 +24,13 @@ test "the selected cell and its round are explained" {
   expect user.press("{left}{left}{down}").contains("Acorn Fund: nothing at this point. Start:")
 }
 
+test "what the reserve costs is given, even after a long name" {
+  var user = Driver(example.all_entries())
+  _ = user.press("rSeries B\rEvergreen Growth Partners Fund II\r120m\r30m\r15\r\r")
+  expect user.press(down.repeat(5))
+    .contains("costs the earlier owners $9,723,941 of that valuation.")
+}
+
 test "a holding of several kinds is given in parts" {
   var user = Driver([
     shares_for("Ada", 700),

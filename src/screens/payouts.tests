@@ -1,7 +1,7 @@
 import /src/cases { random_case }
 import /src/driver { Driver, clear, left, right }
 import /src/example
-import /src/fixtures { grant_for, shares_for }
+import /src/fixtures { grant_for, round_by, shares_for }
 import /src/model { Company, Proceeds, live, percent_text }
 
 test "typing a price and a date shows the payouts" {
@@ -49,6 +49,16 @@ test "the date stops at the end of the calendar" {
 test "it says so if there's nobody to pay" {
   var user = Driver([grant_for("Cy", 100, "2027-01-01")])
   expect user.press("p1m\r\r").contains("nobody to pay")
+}
+
+test "owners whose names begin alike can be told apart" {
+  var user = Driver([
+    shares_for("Ada", 8_000_000),
+    round_by("Evergreen Growth Fund Two", "2025-01-01", 120_000_000, 30_000_000),
+    round_by("Evergreen Growth Fund Three", "2026-01-01", 400_000_000, 100_000_000),
+  ])
+  screen = user.press("p200m\r\r")
+  expect screen.contains("Two") and screen.contains("Three")
 }
 
 test "a narrow screen keeps the whole of each payout" {
