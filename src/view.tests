@@ -61,6 +61,26 @@ test "the grid's selection survives the loss of its row and its column" {
   expect user.press("\x1b[F2\x1b[Fdddd1").contains("Total: 100.00%, 7,000,000 shares.")
 }
 
+// An ellipsis marks whatever a widget has cut off.
+test "a screen with rows to spare cuts nothing off, however long an owner's name is" {
+  name = "Evergreen ".repeat(each(1, 3, 12))
+  var user = Driver(
+    [
+      shares_for("{name}One", 8_000_000),
+      grant_for("{name}One", 240_000, "2024-01-01"),
+      round_by("A", "2025-01-01", 120_000_000, 30_000_000, reserve: 15),
+    ],
+    size: (each(44, 52, 60, 68, 80, 120), 70),
+  )
+  rename_investor = "\r{down}{clear}{name}Two\r"
+  for keys in [rename_investor, "v", "v", "2", "p200m\r\r"] {
+    expect not user.press(keys).contains("…")
+  }
+
+  refused = user.press("s{name}\r{Int.max_value()}\r")
+  expect refused.contains("count.") and refused.contains("cancel")
+}
+
 test "no keys or clicks cause a panic, on a screen of any size" (
   choices: List<u8>,
   columns: u8,
