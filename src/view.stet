@@ -1,6 +1,6 @@
 // The frame around the screens, and the keys that work on all of them.
 import extra/term_ui as ui
-import extra/tui { Style }
+import extra/tui { Run, Style }
 import ./app { App, Screen }
 import ./screens/entry_list
 import ./screens/form_dialog
@@ -64,22 +64,19 @@ fn welcome(edit state: App) {
 }
 
 fn shared_keys(edit state: App) {
-  ui.row(gap: 2, () => {
-    if shortcut('s', "add shares") { state.add(:shares) }
-    if shortcut('g', "add grant") { state.add(:grant) }
-    if shortcut('r', "add round") { state.add(:round) }
-    if shortcut('p', "sale price") { state.edit_sale() }
-    if shortcut('u', "undo") { state.undo() }
-    if shortcut('q', "quit") { ui.quit() }
-  })
+  var help = List<Run>()
+  if shortcut(edit help, 's', "add shares") { state.add(:shares) }
+  if shortcut(edit help, 'g', "add grant") { state.add(:grant) }
+  if shortcut(edit help, 'r', "add round") { state.add(:round) }
+  if shortcut(edit help, 'p', "sale price") { state.edit_sale() }
+  if shortcut(edit help, 'u', "undo") { state.undo() }
+  if shortcut(edit help, 'q', "quit") { ui.quit() }
+  ui.styled_text(help)
 }
 
-// A key that draws its own help, which leaves `ui.key_help` for the keys of the open screen.
-fn shortcut(key: Char, help: Str) -> Bool {
-  ui.row(gap: 1, () => {
-    ui.label("{key}", style: Style { bold: true })
-    ui.label(help, style: ui.theme().muted)
-  })
-
+// These keys have their own line of help, which leaves `ui.key_help` for those of the open screen.
+fn shortcut(edit help: List<Run>, key: Char, action: Str) -> Bool {
+  help.push(Run { text: "{key}", style: Style { bold: true } })
+  help.push(Run { text: " {action}  ", style: ui.theme().muted })
   ui.is_pressed(:char(key))
 }

@@ -13,9 +13,9 @@ pub fn show(edit state: App) {
     width: :fixed(68),
     () => ui.column(gap: 1, padding: (1, 0), () => {
       ui.column(() => is_submitted = inputs(edit current))
-      ui.column(height: :fixed(2), () => advice(current))
+      advice(current)
       is_canceled = ui.is_pressed(:escape)
-      ui.label("Enter next or save   ↑↓ move   Ctrl-U clear   Esc cancel", style: Style {
+      ui.text("Enter next or save   ↑↓ move   Ctrl-U clear   Esc cancel", style: Style {
         dim: true,
       })
     }),
@@ -50,7 +50,12 @@ fn inputs(edit current: Form) -> Bool {
 
 fn advice(current: Form) {
   if not current.problem.is_empty() { return ui.text(current.problem, style: ui.theme().error) }
-  for field, _ in current.typed {
-    if ui.has_focus(field.name) { ui.text("Type {field.expected}.") }
-  }
+
+  // The height is fixed so that the dialog stays still as the focus moves.
+  ui.column(
+    height: :fixed(2),
+    () => for field, _ in current.typed {
+      if ui.has_focus(field.name) { ui.text("Type {field.expected}.") }
+    },
+  )
 }

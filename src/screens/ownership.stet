@@ -6,6 +6,7 @@ import /src/amounts { counted, dollars, percent, percent_of }
 import /src/app { App, Unit }
 import /src/cap_table { CapTable, Holding }
 import /src/history { ClosedRound, History, SharePrice, Stage }
+import ./notes
 
 const name_width = 20
 const gap = 1
@@ -42,14 +43,13 @@ pub fn show(edit state: App) {
   past = copy state.history
   rows = rows_of(past)
   state.selected_owner = min(state.selected_owner, rows.size - 1)
-  ui.with_size((width, _) => grid(edit state, rows, width))
-  ui.separator()
-  ui.column(height: :fixed(5), () => {
-    ui.text(describe_cell(past, state.selected_stage, rows[state.selected_owner]), style: Style {
-      bold: true,
+  ui.with_size((width, height) => {
+    grid(edit state, rows, width)
+    notes.show(height, () => {
+      selected = describe_cell(past, state.selected_stage, rows[state.selected_owner])
+      ui.text(selected, style: Style { bold: true })
+      ui.text(describe_stage(past, state.selected_stage))
     })
-
-    ui.text(describe_stage(past, state.selected_stage))
   })
 
   if ui.is_pressed(:left, help: "earlier") { state.move_stage(-1) }
@@ -80,7 +80,7 @@ fn grid(edit state: App, rows: [Row], width: Size) {
     state.selected_owner,
     (row, column) => {
       style = Style { bold: rows[row] is :total, italic: rows[row] is :reserve }
-      if column == 0 { return ui.label(rows[row].title(), style: style) }
+      if column == 0 { return ui.text(rows[row].title(), style: style) }
       at = first + column - 1
       ui.label(
         cell_text(past, at, rows[row], state.unit),

@@ -25,7 +25,7 @@ pub fn show(edit state: App) {
     ui.text("Press Enter to type a sale price and date.")
   })
 
-  ui.label("A sale for {dollars(current.price)} on {current.date}", style: Style {
+  ui.text("A sale for {dollars(current.price)} on {current.date}", style: Style {
     color: :cyan,
     bold: true,
   })
@@ -100,11 +100,9 @@ fn payout_table(payouts: [Payout], totals: Payout, selected: Size, room: Size) -
     width: :fixed(min(room, widest_table)),
     (row, at) => {
       style = Style { bold: row == payouts.size or shown[at] is :payout }
-      ui.label(
-        cell_text(payouts.get(row) else totals, shown[at], totals),
-        style: style,
-        align: columns[at].align,
-      )
+      text = cell_text(payouts.get(row) else totals, shown[at], totals)
+      if shown[at] is :owner { return ui.text(text, style: style) }
+      ui.label(text, style: style, align: :right)
     },
   )
 }
