@@ -59,6 +59,11 @@ test "rounds that don't fit are on another page" {
   expect user.press(right).contains("← 3 more")
 }
 
+test "a narrow screen keeps the whole of each amount" {
+  var user = Driver(example.all_entries(), size: (32, 24))
+  expect user.press("vv").contains("Ada $8,842,105")
+}
+
 fn model_cell(company: Company, count: Int, unit: Unit) -> Text {
   if count == 0 { return "-" }
   match unit {

@@ -66,6 +66,13 @@ test "a narrow screen keeps the whole of each payout" {
   expect user.press("p15m\r\r").contains("$2,882,882.88")
 }
 
+test "a short screen shows payouts, and says if entries are left out" {
+  var user = Driver(example.all_entries(), size: (80, 12))
+  screen = user.press("p88.2m\r2025-09-01\r")
+  expect screen.contains("Ada 4,000,000 - $40,000,000.00")
+  expect screen.contains("This leaves out 3 entries")
+}
+
 fn cents_text(cents: Int) -> Text { "${(cents / 100).with_commas()}.{(cents % 100).zero_pad(2)}" }
 
 // The cells for the owners from `first` up to `end`, added together.
