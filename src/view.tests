@@ -81,6 +81,28 @@ test "a screen with rows to spare cuts nothing off, however long an owner's name
   expect refused.contains("count.") and refused.contains("cancel")
 }
 
+// The dollar amounts in the table, which lies between the screen's first two rules.
+fn table_amounts(screen: Str) -> List<Text> {
+  table_text = screen.split_text("─").filter(part => not part.is_empty())[1]
+  without_scrollbar = table_text.replace("┃", " ")
+  without_scrollbar.words().filter(word => word.starts_with("$")).map(word => "{word}")
+}
+
+test "on a small screen, every amount of a table can be reached, and is whole" {
+  (keys, size) = (
+    each("vv", "p150m\r2026-10-01\r"),
+    each((30, 16), (34, 24), (40, 14), (60, 12), (80, 10), (80, 12)),
+  )
+
+  // With a single round, all of the grid's amounts are on one page.
+  entered = example.all_entries().filter(entry => entry is :shares(_) or entry.title() == "Seed")
+  var roomy = Driver(entered), small = Driver(entered, size: size)
+  expected = Set.of(table_amounts(roomy.press(keys)))
+  var seen = Set.of(table_amounts(small.press(keys)))
+  for _ in 0..=entered.size { seen.extend(table_amounts(small.press(down))) }
+  expect expected.size >= 5 and seen == expected
+}
+
 test "no keys or clicks cause a panic, on a screen of any size" (
   choices: List<u8>,
   columns: u8,
