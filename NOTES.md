@@ -27,7 +27,8 @@
 - Names that differ only in case, or in spaces around them, are one owner.
 - A change is refused if a round would have no shares before it, would buy less than one share or would leave the earlier owners nothing, or if a total of shares or cents wouldn't fit in 64 bits.
 - Percentages on the screen are each rounded, so a column may not add up to exactly 100.00%.
-- A narrow terminal drops columns from the sale, and keeps the owner and the payout.
+- A narrow terminal drops columns from the sale, and keeps the owner and the payout. Long names wrap.
+- On a short terminal, a table keeps at least half the room, and the explanations under it are cut.
 - A sale that's moved by months keeps its day, or takes the last day of a shorter month. Only the date that's shown is saved.
 - Undo covers entries and the sale, back to when the program started.
 - A file that isn't a valid table is left alone, and the program exits with 1.

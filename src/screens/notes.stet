@@ -5,7 +5,8 @@ const least_table_rows = 4
 
 // `height` is the rows that the table and its notes share. On a short screen the notes give way.
 pub fn show(height: Size, paragraphs: fn()) {
-  ui.column(height: :at_most(max(height - least_table_rows, 0)), () => {
+  table_rows = max(height / 2, least_table_rows)
+  ui.column(height: :at_most(max(height - table_rows, 0)), () => {
     ui.separator()
     paragraphs()
   })

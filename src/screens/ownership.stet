@@ -8,7 +8,8 @@ import /src/cap_table { CapTable, Holding }
 import /src/history { ClosedRound, History, SharePrice, Stage }
 import ./notes
 
-const name_width = 20
+const least_name_width = 5
+const most_name_width = 20
 const gap = 1
 
 type Row = owner(key: Str, name: Str) | reserve | total
@@ -63,6 +64,7 @@ pub fn show(edit state: App) {
 
 fn grid(edit state: App, rows: [Row], width: Size) {
   past = copy state.history
+  name_width = width_for_names(past, state.unit, width)
   (first, end) = visible_stages(state, room: width - name_width - gap)
   var columns: List<ui.TableColumn> = [ui.TableColumn { title: "Owner", width: :fixed(name_width) }]
   for at in first..end {
@@ -101,6 +103,13 @@ fn grid(edit state: App, rows: [Row], width: Size) {
   })
 }
 
+// On a narrow screen the names give way, so that no amount is cut short.
+fn width_for_names(past: History, unit: Unit, width: Size) -> Size {
+  var widest = 0
+  for at in 0..past.stages.size { widest = max(widest, column_width(past, at, unit)) }
+  (width - widest - 2 * gap).clamp(least_name_width, most_name_width)
+}
+
 // Splits the stages into pages that fit, and returns the range of the one that's selected.
 fn visible_stages(state: App, room: Int) -> (Size, Size) {
   var first: Size = 0, used = 0
@@ -119,7 +128,7 @@ fn visible_stages(state: App, room: Int) -> (Size, Size) {
 
 // No cell is wider than the total.
 fn column_width(past: History, at: Size, unit: Unit) -> Size {
-  heading_width = min(unicode.display_width(heading(past.stages[at])), name_width)
+  heading_width = min(unicode.display_width(heading(past.stages[at])), most_name_width)
   max(heading_width, cell_text(past, at, :total, unit).size) + 2
 }
 

@@ -5,6 +5,7 @@ import /src/amounts { counted, dollars, dollars_and_cents, percent_of }
 import /src/app { App }
 import /src/history { SharePrice }
 import /src/sale { Payout, Sale, Settlement }
+import ./notes
 
 const least_name_width = 12
 const widest_table = 100
@@ -43,25 +44,15 @@ fn outcome(edit state: App, current: Sale) {
   }
 
   totals = settlement.totals()
-  ui.with_size((width, _) => {
-    state.selected_payout = payout_table(settlement.payouts, totals, state.selected_payout, width)
-  })
-
-  ui.separator()
-  if totals.position.preferred > 0 { explain_choice(settlement, totals) }
-  ui.text(
-    "Shares include earned options. Nothing is paid for {totals.position.unearned.with_commas()} unearned and "
-      + "{counted(company.reserve, "ungranted option")}. Payouts are before exercise costs and taxes.",
-    style: ui.theme().muted,
-  )
-
   later = state.history.entries.count(entry => entry.is_after(current.date))
-  if later > 0 {
-    ui.text(
-      "This leaves out {later.with_noun("entry", "entries")} dated after the sale.",
-      style: Style { color: :yellow },
-    )
-  }
+  ui.with_size((width, height) => {
+    state.selected_payout = payout_table(settlement.payouts, totals, state.selected_payout, width)
+    notes.show(height, () => {
+      if later > 0 { warn_of_later_entries(later) }
+      if totals.position.preferred > 0 { explain_choice(settlement, totals) }
+      explain_options(totals.position.unearned, company.reserve)
+    })
+  })
 }
 
 // No number is wider than its total.
@@ -123,6 +114,13 @@ fn count_or_dash(count: Int) -> Text {
   if count == 0 { "-" } else { count.with_commas() }
 }
 
+fn warn_of_later_entries(count: Int) {
+  ui.text(
+    "This leaves out {count.with_noun("entry", "entries")} dated after the sale.",
+    style: Style { color: :yellow },
+  )
+}
+
 fn explain_choice(settlement: Settlement, totals: Payout) {
   choice = settlement.choice
   held = totals.position
@@ -145,5 +143,13 @@ fn explain_choice(settlement: Settlement, totals: Payout) {
   average_price = SharePrice { valuation: held.invested, shares: held.preferred }
   ui.text(
     "Their percentage is the greater above a price of about {average_price.value_of(paid_shares)}."
+  )
+}
+
+fn explain_options(unearned: Int, ungranted: Int) {
+  ui.text(
+    "Shares include earned options. Nothing is paid for {unearned.with_commas()} unearned and "
+      + "{counted(ungranted, "ungranted option")}. Payouts are before exercise costs and taxes.",
+    style: ui.theme().muted,
   )
 }
