@@ -1,3 +1,4 @@
+import /src/amounts { PositiveMoney }
 import /src/cases { random_case }
 import /src/driver { Driver, down, left, right }
 import /src/example
@@ -44,6 +45,12 @@ test "a tiny share price is never shown as nothing" {
   (shares, price) = each((80_000, "at $0.0001 each"), (800_000, "at under $0.0001 each"))
   var user = Driver([shares_for("Ada", shares), round_by("Fund", "2025-01-01", 8, 2)])
   expect user.press("").contains(price)
+}
+
+test "a huge share price has the right digits" {
+  trillions: PositiveMoney = 10_000_000_000_000
+  var user = Driver([shares_for("Ada", 3), round_by("Fund", "2025-01-01", trillions, trillions)])
+  expect user.press("").contains("$3,333,333,333,333.3333 each")
 }
 
 test "a stake that hasn't changed is given once" {
