@@ -139,6 +139,8 @@ pub fn SharePrice.value_of(self, count: Int) -> Text {
 }
 
 pub fn SharePrice.per_share(self) -> Text {
-  price = F64(@valuation) / F64(@shares)
-  if price < 0.0001 { "under $0.0001" } else { "${price.to_fixed(4).with_commas()}" }
+  hundredths_of_cents = i128(@valuation.units) * 100
+  if hundredths_of_cents < @shares { return "under $0.0001" }
+  price = (hundredths_of_cents + @shares / 2) / @shares
+  "${(price / 10_000).text().with_commas()}.{Int(price % 10_000).zero_pad(4)}"
 }
