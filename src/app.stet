@@ -3,7 +3,7 @@ import time { Date, Day }
 import ./entries { Entry }
 import ./example
 import ./form { Field, Form, Invalid, Kind }
-import ./history { History, Impossible, is_ordering_of }
+import ./history { History, Impossible, is_impossible, is_ordering_of }
 import ./sale { Sale }
 
 pub table Screen | title: Str    | key: Char {
@@ -137,14 +137,15 @@ fn App.accept(edit self, submitted: Form) {
 }
 
 fn App.store(edit self, entry: Entry, replaces: Size?) {
-  // The other entries are all kept, and a refusal changes nothing.
+  spec before = (old @history).entries
+  spec wanted = if replaces is some(at) { before.with_item_at(at, entry) } else { before + [entry] }
+
+  // The other entries are all kept. Only what can't work is refused, and that changes nothing.
   claim if succeeds {
-    before = old @history.entries
-    wanted = if replaces is some(at) { before.with_item_at(at, entry) } else { before + [entry] }
     is_ordering_of(@history.entries, wanted) and @sale == old @sale
   }
 
-  claim if fails { @is_at(old @version()) }
+  claim if fails { is_impossible(wanted) and @is_at(old @version()) }
 
   var changed = copy @history.entries
   if replaces is some(index) { changed[index] = entry } else { changed.push(entry) }
@@ -158,8 +159,12 @@ fn App.store(edit self, entry: Entry, replaces: Size?) {
 }
 
 pub fn App.delete_entry(edit self, index: Size) {
-  claim @is_at(old @version())
-    or is_ordering_of(@history.entries, (old @history.entries).without(index))
+  // The entry goes, and only that one, unless the others can't do without it.
+  claim {
+    others = (old @history.entries).without(index)
+    is_ordering_of(@history.entries, others) or (is_impossible(others) and @is_at(old @version()))
+  }
+
   claim @sale == old @sale
 
   var changed = copy @history.entries

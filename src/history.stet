@@ -35,13 +35,7 @@ pub fn Impossible.message(self) -> Text { "{@title} wouldn't work: {@refusal.mes
 
 pub fn History.new(take entries: List<Entry>) -> History {
   claim if succeeds { is_ordering_of(result.entries, old entries) }
-
-  // They're only refused if one of them can't take effect in its turn.
-  claim if fails {
-    any ordered: List<Entry> {
-      is_ordering_of(ordered, old entries) and table_after(ordered) is none
-    }
-  }
+  claim if fails { is_impossible(old entries) }
 
   entries.sort_by(order)
   prove is_ordering_of(entries, old entries)

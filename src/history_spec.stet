@@ -12,6 +12,13 @@ pub spec fn is_ordering_of(ordered: [Entry], given: [Entry]) -> Bool {
   is_in_order(ordered) and keeps_ties(ordered, given, (a, b) => a.comes_before(b))
 }
 
+// Whether one of the entries can't take effect in its turn.
+pub spec fn is_impossible(given: [Entry]) -> Bool {
+  any ordered: List<Entry> {
+    is_ordering_of(ordered, given) and table_after(ordered) is none
+  }
+}
+
 pub spec fn entries_up_to(entries: [Entry], date: Date) -> [Entry] {
   entries.filter(entry => not entry.is_after(date))
 }
