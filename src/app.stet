@@ -57,6 +57,8 @@ spec fn App.is_at(self, version: Version) -> Bool {
 }
 
 pub fn App.new(version: Version, today: Date) -> App {
+  claim result.is_at(version) and not result.has_unsaved_changes
+
   App {
     history: version.history,
     sale: version.sale,
@@ -73,7 +75,7 @@ pub fn App.version(self) -> Version {
 }
 
 pub fn App.mark_saved(edit self) {
-  claim @is_at(old @version())
+  claim @is_at(old @version()) and not @has_unsaved_changes
 
   @has_unsaved_changes = false
   @save_problem = none

@@ -66,6 +66,10 @@ fn today() -> Date {
 fn report(message: Str) -> u8 { io.report(1, "captable: {system.unquoted_line(message)}") }
 
 pub fn main() -> u8 {
+  // The work is saved however the screen ended.
+  claim after run_on_screen(_) returned _ { State.save_changes called }
+  claim after run_on_screen(_) failed _ { State.save_changes called }
+
   options = cli.read<Options>("captable") catch e { return cli.report(e) }
   path: Path = options.file?.path() else "captable.json"
   (file, version) = storage.open(path) catch failure { return report(failure.message) }
@@ -75,7 +79,6 @@ pub fn main() -> u8 {
     none
   }
 
-  // The work is saved however the screen ended.
   state.save_changes() catch failure {
     Console.print(storage.encode(state.app.version()))
     return report("can't save the table, so it's printed above: {failure.message}")

@@ -45,6 +45,8 @@ pub fn open(path: Path) -> (TableFile, Version) {
 
 // Refuses to overwrite what someone else has put in the file.
 pub fn TableFile.save(edit self, version: Version) {
+  claim if succeeds { io.update returned _ }
+
   contents = Frozen.of("{encode(version)}\n".into_bytes())
   @own_contents.push_unique(contents)
   io.update(@path, wait: longest_wait, found => {
