@@ -14,6 +14,8 @@ import ./main
 import ./sale { Sale }
 import ./storage
 
+const saved_example: [u8] = embed "samples/example.json"
+
 fn start_copy() -> HostProcess {
   program = start_command("offer.json", has_terminal: true)
   wait(1s)
@@ -66,6 +68,21 @@ test "a save is tried again until it works, and then the warning goes" with scen
     wait(1s)
     expect not screen_of(program).contains("Not saved")
     expect read_file("offer.json")?.contains("Ben") == true
+  })
+}
+
+test "a file that an earlier build saved is shown on every screen, and left as it is"
+    with scenarios {
+  scenarios.run(main.main, autostart: false, () => {
+    write_file("offer.json", saved_example)
+    program = start_copy()
+    expect screen_of(program).contains("Ada: 40.00% → 27.63%")
+    press(program, "vv2")
+    expect screen_of(program).contains("240,000 options over 48 months, 12-month cliff")
+    press(program, "3")
+    expect screen_of(program).contains("$2,882,882.88")
+    press(program, "q")
+    expect program.exit_code() == 0 and read_file("offer.json") == saved_example.utf8()
   })
 }
 
