@@ -1,5 +1,6 @@
 // These tests run whole copies of the program on a simulated machine.
 import random
+import time
 import extra/tui
 import server/scenarios { HostProcess, read_file, start_command, wait, write_file }
 import ./amounts { Usd }
@@ -83,6 +84,14 @@ test "a file that an earlier build saved is shown on every screen, and left as i
     expect screen_of(program).contains("$2,882,882.88")
     press(program, "q")
     expect program.exit_code() == 0 and read_file("offer.json") == saved_example.utf8()
+  })
+}
+
+test "a date that's left blank is today's" with scenarios {
+  scenarios.run(main.main, autostart: false, () => {
+    program = start_copy()
+    press(program, "ep1m\r\r")
+    expect screen_of(program).contains("A sale for $1,000,000 on {time.date(Clock.now())}")
   })
 }
 

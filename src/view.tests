@@ -42,6 +42,14 @@ test "an entry is edited or deleted in the list, unless a round depends on it" {
   expect user.press("d").contains("Not deleted. A round wouldn't work") and user.entries().size == 2
 }
 
+test "the selection follows an entry that an edit has moved" {
+  founder = shares_for("Ada", 100)
+  other = grant_for("Di", 7, "2025-01-01")
+  var user = Driver([founder, grant_for("Cy", 5, "2024-01-01"), other])
+  expect user.press("2{down}\r{down}{down}{clear}2026-01-01\rd").contains("Deleted Cy's grant.")
+  expect user.entries() == [founder, other]
+}
+
 // A form knows its entry by position, so it would overwrite another if the list changed under it.
 test "no key or click changes the entries behind an open form" {
   var user = Driver([])
