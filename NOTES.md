@@ -4,7 +4,9 @@
 - **Do options have an exercise price?** The spec names none, so an earned option is paid like a share. A real holder would get less, by the cost of exercising.
 - **Is a round's valuation before or after its investment?** It's taken as before (pre-money).
 - **Who pays for the reserve?** As in most term sheets, it's a percentage of the total after the round, and only the earlier owners are diluted by it.
-- **Can investors choose separately in a sale?** The spec has a single class, so they all choose together, by what the class gets. When it takes its percentage, an investor who paid a high price can get less than they put in.
+- **Can investors choose separately in a sale?** The spec has a single class, so they all choose together, by what the class gets. When it takes its percentage, an investor who paid a high price can get less than they put in. In the example, sold on 2027-01-08, Birch Capital gets $8m at a price of $22m, but $6.6m at $23m. If each round chose for itself, nobody would give up a refund for less.
+- **Can a round have several investors?** It has one. Two rounds on the same day aren't the same thing: $1m each at $8m gives them 9.88% and 11.11%, where one shared round would give each 10%.
+- **Should the program watch its file?** It only looks when it has a change to save. If something else overwrites or deletes the file after the last save, quitting says nothing. A check at quitting would also complain whenever a second copy had added to the table.
 
 ## Rules that must always hold
 1. Shares are whole numbers, and every round's holdings add up to its total.

@@ -36,7 +36,7 @@ In an empty table, press `e` for the example above. Then press `p`, type `15m` a
 
 Numbers can be typed as `2,500,000`, `2500k` or `2.5m`, and dates as `2026-03-31`.
 
-Changes are saved as you make them. If that fails, or another program has changed the file, the screen says so, and the table is printed when you quit.
+Changes are saved as you make them. If a save fails, or finds that another program has changed the file, the screen says so, and the table is printed when you quit. The file is only checked when there's a change to save.
 
 ## How it counts
 - **Shares** are owned outright from the start. **Options** are earned monthly, after a cliff. The grid counts them all, earned or not.
@@ -66,8 +66,9 @@ NOTES.md has the finer rules.
 - Any table can be settled at any price without a crash, unless nobody has a share or an earned option, when the sale is refused.
 
 **Your work**
-- Adding, replacing or deleting an entry keeps all the others.
+- Adding, replacing or deleting an entry does just that, and keeps all the others. It's refused only if an entry then couldn't take effect.
 - Every change can be undone, and counts as unsaved until a save of the current table has succeeded. Nothing but that save writes a file.
+- A save succeeds only if its write did, and one is tried for any unsaved change when the screen closes.
 
 ## Where the proofs stop
 - They start at an entry or a sale, and end at the numbers that a screen is given. Reading what's typed, acting on the selected row, asking for the table on the sale's date and drawing the numbers are only tested.
@@ -77,4 +78,4 @@ NOTES.md has the finer rules.
 ## What's only tested
 - **Against a slow model,** exactly, on companies whose entries share days and names: who gets an odd cent, which entry a refusal names, and every cell of the grid and the payouts, including percentages and values on paper.
 - **On a simulated machine:** that the file holds what was entered after edits, undo and kills, that a failing disk leaves the old table or the new one, that another copy's work isn't overwritten, and that a table that can't be saved is reported and printed.
-- **On examples and generated values:** reading what's typed, reading a file back, the list of entries, the explanations under the tables, and narrow screens.
+- **On examples and generated values:** reading what's typed, reading a file back, the list of entries, moving a sale by months, the explanations under the tables, long names and small screens.
