@@ -4,6 +4,11 @@ pub type Usd = Decimal(2)
 pub type Money = Usd where it >= 0
 pub type PositiveMoney = Usd where it > 0
 
+// The price of one share or option is counted in ticks, which are hundredths of a cent.
+pub type FineUsd = Decimal(4)
+pub type ExercisePrice = FineUsd where it >= 0
+pub const ticks_per_cent = 100
+
 // A number of shares or options.
 pub type Count = Int where it >= 0
 pub type PositiveCount = Int where it >= 1
@@ -14,6 +19,11 @@ pub type Percent = Hundredths where 0 <= it <= 100
 // Reads an amount such as "$1,250.50" or "2.5m".
 pub fn parse_money(text: Str) -> Money? {
   Money.of(Usd.units(try parse_units(text.trim_prefix("$"), places: 2)))
+}
+
+// Reads a price such as "$0.0125".
+pub fn parse_exercise_price(text: Str) -> ExercisePrice? {
+  ExercisePrice.of(FineUsd.units(try parse_units(text.trim_prefix("$"), places: 4)))
 }
 
 // Reads a count such as "40,000" or "1.5m".
@@ -62,6 +72,13 @@ pub fn dollars_and_cents(amount: Usd) -> Text { "${amount.text().with_commas()}"
 
 // Leaves out the cents if there are none.
 pub fn dollars(amount: Usd) -> Text { dollars_and_cents(amount).trim_suffix(".00") }
+
+pub fn fine_dollars(price: FineUsd) -> Text { "${price.text().with_commas()}" }
+
+// As in "$0.0125", "$0.30" or "$2".
+pub fn short_fine_dollars(price: FineUsd) -> Text {
+  fine_dollars(price).trim_suffix("00").trim_suffix(".00")
+}
 
 pub fn percent(value: Percent) -> Text { "{value.text().without_trailing_zeros()}%" }
 

@@ -31,6 +31,16 @@ test "what's shown can be typed back" (amount: Money, count: Count, share: Perce
   expect parse_percent(percent(share)) == share
 }
 
+test "an exercise price is shown exactly, and can be typed back" (price: ExercisePrice) {
+  expect parse_exercise_price(fine_dollars(price)) == price
+  expect parse_exercise_price(short_fine_dollars(price)) == price
+}
+
+test "a short price loses only the zeros after its point" {
+  expect [FineUsd(0), 100, 0.30, 0.0125].map(price => short_fine_dollars(price))
+    == ["$0", "$100", "$0.30", "$0.0125"]
+}
+
 test "a stake is rounded to the nearest hundredth, but never to nothing" {
   expect percent_of(2, 3) == "66.67%"
   expect percent_of(1, 1_000_000) == "<0.01%"

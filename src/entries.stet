@@ -1,7 +1,7 @@
 // What the user enters.
 import time { Date }
 import unicode
-import ./amounts { PositiveCount }
+import ./amounts { ExercisePrice, PositiveCount }
 import ./pricing { Terms }
 import ./vesting { Schedule }
 
@@ -11,7 +11,12 @@ pub type Name = Text where not unicode.trim(it).is_empty(), "can't be blank"
 pub data Shares { owner: Name, count: PositiveCount }
 
 // Options, which are granted on the day that their schedule starts.
-pub data Grant { owner: Name, options: PositiveCount, schedule: Schedule }
+pub data Grant {
+  owner: Name,
+  options: PositiveCount,
+  schedule: Schedule,
+  exercise_price: ExercisePrice = 0,
+}
 
 pub data Round { name: Name, investor: Name, date: Date, terms: Terms }
 

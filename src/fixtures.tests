@@ -1,7 +1,7 @@
 // Short ways for tests to write their inputs.
 import time { Date }
 import unicode
-import ./amounts { Percent, PositiveCount, PositiveMoney }
+import ./amounts { ExercisePrice, Percent, PositiveCount, PositiveMoney }
 import ./entries { Entry, Grant, Name, Round, Shares }
 import ./pricing { Terms }
 import ./vesting { Schedule }
@@ -11,9 +11,14 @@ pub fn day(text: Str) -> Date { Date.parse(text) else panic("{text} isn't a date
 pub fn shares_for(owner: Name, count: PositiveCount) -> Entry { :shares(Shares { owner, count }) }
 
 // Four years, with a one-year cliff.
-pub fn grant_for(owner: Name, options: PositiveCount, start: Str) -> Entry {
+pub fn grant_for(
+  owner: Name,
+  options: PositiveCount,
+  start: Str,
+  exercise_price: ExercisePrice = 0,
+) -> Entry {
   schedule = Schedule { start: day(start), months: 48, cliff_months: 12 }
-  :grant(Grant { owner, options, schedule })
+  :grant(Grant { owner, options, schedule, exercise_price })
 }
 
 pub fn round_by(

@@ -2,26 +2,28 @@
 import time { Date }
 import unicode
 import ./amounts {
-  Count, PositiveCount, PositiveMoney, dollars, parse_count, parse_money, parse_percent, percent,
+  Count, PositiveCount, PositiveMoney, dollars, parse_count, parse_exercise_price, parse_money,
+  parse_percent, percent, short_fine_dollars,
 }
 import ./entries { Entry, Grant, Name, Round, Shares }
 import ./pricing { Terms }
 import ./sale { Sale }
 import ./vesting { Schedule }
 
-pub table Field | label: Str            | expected: Str {
-  owner         | "Owner"               | "a name"
-  shares        | "Shares"              | "a whole number above 0, such as 4,000,000 or 4m"
-  options       | "Options"             | "a whole number above 0, such as 50,000 or 50k"
-  date          | "Date"                | "a year, month and day, such as 2026-03-31"
-  months        | "Months to earn"      | "the whole months until all are earned, such as 48"
-  cliff         | "Cliff"               | "the whole months until any are earned, such as 12"
-  round_name    | "Round"               | "a name, such as Seed or Series A"
-  investor      | "Investor"            | "a name"
-  valuation     | "Pre-money valuation" | "dollars and cents above 0, such as 8,000,000 or 8m"
-  investment    | "Investment"          | "dollars and cents above 0, such as 500,000 or 500k"
-  reserve       | "Hiring reserve"      | "a percentage of the total after the round, such as 10"
-  price         | "Sale price"          | "dollars and cents, such as 50,000,000 or 50m"
+pub table Field  | label: Str            | expected: Str {
+  owner          | "Owner"               | "a name"
+  shares         | "Shares"              | "a whole number above 0, such as 4,000,000 or 4m"
+  options        | "Options"             | "a whole number above 0, such as 50,000 or 50k"
+  date           | "Date"                | "a year, month and day, such as 2026-03-31"
+  months         | "Months to earn"      | "the whole months until all are earned, such as 48"
+  cliff          | "Cliff"               | "the whole months until any are earned, such as 12"
+  exercise_price | "Exercise price"      | "dollars for one option, 0 or more, to four decimal places"
+  round_name     | "Round"               | "a name, such as Seed or Series A"
+  investor       | "Investor"            | "a name"
+  valuation      | "Pre-money valuation" | "dollars and cents above 0, such as 8,000,000 or 8m"
+  investment     | "Investment"          | "dollars and cents above 0, such as 500,000 or 500k"
+  reserve        | "Hiring reserve"      | "a percentage of the total after the round, such as 10"
+  price          | "Sale price"          | "dollars and cents, such as 50,000,000 or 50m"
 }
 
 pub table Kind | title: Str {
@@ -34,7 +36,7 @@ pub table Kind | title: Str {
 fn Kind.fields(self) -> List<Field> {
   match self {
     :shares => [:owner, :shares]
-    :grant => [:owner, :options, :date, :months, :cliff]
+    :grant => [:owner, :options, :date, :months, :cliff, :exercise_price]
     :round => [:round_name, :investor, :valuation, :investment, :reserve, :date]
     :sale => [:price, :date]
   }
@@ -67,6 +69,7 @@ pub fn Form.for_entry(entry: Entry, index: Size, today: Date) -> Form {
       "{grant.schedule.start}",
       "{grant.schedule.months}",
       "{grant.schedule.cliff_months}",
+      short_fine_dollars(grant.exercise_price),
     ])
     :round(round) => filled(:round, today, [
       round.name,
@@ -99,6 +102,7 @@ pub fn Form.default_text(self, field: Field) -> Text {
     :date => "{@today}"
     :months => "48"
     :cliff => "12"
+    :exercise_price => "$0"
     :reserve => "0%"
     else => ""
   }
@@ -121,7 +125,13 @@ fn Form.shares(self) -> Shares {
 }
 
 fn Form.grant(self) -> Grant {
-  Grant { owner: @name(:owner), options: @positive_count(:options), schedule: @schedule() }
+  Grant {
+    owner: @name(:owner),
+    options: @positive_count(:options),
+    schedule: @schedule(),
+    exercise_price: parse_exercise_price(@text_in(:exercise_price))
+      else fail Field.exercise_price.invalid(),
+  }
 }
 
 fn Form.round(self) -> Round {

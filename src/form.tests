@@ -10,14 +10,14 @@ fn entered(kind: Kind, texts: [Text]) -> Entry {
 
 test "each kind of entry is read from its fields" {
   expect entered(:shares, [" Ada ", "4m "]) == shares_for("Ada", 4_000_000)
-  expect entered(:grant, ["Cy", "5k", "2025-02-03", "48", "12"])
-    == grant_for("Cy", 5000, "2025-02-03")
+  expect entered(:grant, ["Cy", "5k", "2025-02-03", "48", "12", "0.30"])
+    == grant_for("Cy", 5000, "2025-02-03", exercise_price: 0.30)
   expect entered(:round, ["Fund round", "Fund", "$8m", "2m", "10%", "2025-02-03"])
     == round_by("Fund", "2025-02-03", 8_000_000, 2_000_000, reserve: 10)
 }
 
 test "blank fields take their defaults" {
-  expect entered(:grant, ["Cy", "5", "", "", " "]) == grant_for("Cy", 5, "2027-01-08")
+  expect entered(:grant, ["Cy", "5", "", "", " ", ""]) == grant_for("Cy", 5, "2027-01-08")
   expect entered(:round, ["Fund round", "Fund", "8", "2", "", ""])
     == round_by("Fund", "2027-01-08", 8, 2)
 }
@@ -25,8 +25,8 @@ test "blank fields take their defaults" {
 test "the first field that can't be read is named" {
   expect entered(:shares, [" ", ""]) fails Invalid { field: :owner, .. }
   expect entered(:shares, ["Ada", each("", "0", "1.5")]) fails Invalid { field: :shares, .. }
-  expect entered(:grant, ["Cy", "5", "2025-02-29", "x", ""]) fails Invalid { field: :date, .. }
-  expect entered(:grant, ["Cy", "5", "", "11", ""]) fails Invalid { field: :cliff, .. }
+  expect entered(:grant, ["Cy", "5", "2025-02-29", "x", "", ""]) fails Invalid { field: :date, .. }
+  expect entered(:grant, ["Cy", "5", "", "11", "", "x"]) fails Invalid { field: :cliff, .. }
   expect entered(:round, ["A", "B", "0", "2", "", ""]) fails Invalid { field: :valuation, .. }
   expect entered(:round, ["A", "B", "8", "2", "101", "x"]) fails Invalid { field: :reserve, .. }
   expect entered(:round, ["A", "B", "8", "two", "", ""]) fails Invalid { field: :investment, .. }

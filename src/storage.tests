@@ -54,6 +54,8 @@ test "an edited file that breaks a rule is refused" {
     (`"count": 4000000`, `"count": -1`),
     (`"Ada"`, `" "`),
     (`"cliff_months": 12`, `"cliff_months": 49`),
+    (`"exercise_price": 0.0000`, `"exercise_price": -1`),
+    (`"exercise_price": 0.0000`, `"exercise_price": 0.00001`),
     (`"reserve": 10.00`, `"reserve": 80`),
     (`"sale"`, `"sail"`),
   )

@@ -6,7 +6,7 @@ test "a company is entered from nothing" {
   var user = Driver([])
   expect user.press("").contains("Press s to enter each founder's shares")
   expect user.press("sAda\r6m\r").contains("Ada 100.00%")
-  expect user.press("gQuinn\r1m\r2026-05-01\r\r\r").contains("Ada 85.71% Quinn 14.29%")
+  expect user.press("gQuinn\r1m\r2026-05-01\r\r\r\r").contains("Ada 85.71% Quinn 14.29%")
   screen = user.press("rSeed\rFund\r8m\r2m\r10\r\r")
   expect screen.contains("Ada 85.71% 60.00% Quinn 14.29% 10.00% Fund - 20.00%")
   expect screen.contains("Seed, 2027-01-08")
@@ -14,10 +14,28 @@ test "a company is entered from nothing" {
 
 test "a mistake keeps the form open, at the field to correct" {
   var user = Driver([])
-  expect user.press("gCy\r1.5\r\r\r\r").contains("Enter a whole number above 0")
+  expect user.press("gCy\r1.5\r\r\r\r\r").contains("Enter a whole number above 0")
   expect not user.press("k").contains("Enter a whole number above 0")
-  _ = user.press("\r\r\r\r")
+  _ = user.press("\r\r\r\r\r")
   expect user.entries() == [grant_for("Cy", 1500, "2027-01-08")]
+}
+
+test "an exercise price that can't be read is refused at its field, and kept there" {
+  typed = each("-1", "0.00001", "0,25", "free")
+  var user = Driver([])
+  screen = user.press("gCy\r100\r\r\r\r{typed}\r")
+  expect screen.contains("Exercise price {typed}")
+    and screen.contains("Enter dollars for one option")
+  expect user.session.focused_name() == "exercise_price" and user.entries().is_empty()
+}
+
+test "an exercise price is edited and undone like any other term" {
+  free = grant_for("Cy", 100, "2025-01-01")
+  var user = Driver([free])
+  _ = user.press("2\r{down.repeat(5)}{clear}0.30\r")
+  expect user.entries() == [grant_for("Cy", 100, "2025-01-01", exercise_price: 0.30)]
+  _ = user.press("u")
+  expect user.entries() == [free]
 }
 
 test "an offer that can't be met is explained, and Esc drops it" {

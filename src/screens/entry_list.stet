@@ -1,8 +1,8 @@
 // Everything that has been entered, in the order that it takes effect.
 import extra/term_ui as ui
-import /src/amounts { counted, dollars, percent }
+import /src/amounts { counted, dollars, fine_dollars, percent }
 import /src/app { App }
-import /src/entries { Entry }
+import /src/entries { Entry, Grant }
 
 const columns = [
   ui.TableColumn { title: "Date", width: :fixed(11) },
@@ -27,12 +27,7 @@ pub fn show(edit state: App) {
 fn cells(entry: Entry) -> [Text; 3] {
   match entry {
     :shares(shares) => ["Start", shares.owner, counted(shares.count, "share")]
-    :grant(grant) => [
-      "{grant.schedule.start}",
-      grant.owner,
-      "{counted(grant.options, "option")} over {counted(grant.schedule.months, "month")}, "
-        + "{grant.schedule.cliff_months}-month cliff",
-    ]
+    :grant(grant) => ["{grant.schedule.start}", grant.owner, grant_terms(grant)]
     :round(round) => [
       "{round.date}",
       round.name,
@@ -40,4 +35,11 @@ fn cells(entry: Entry) -> [Text; 3] {
         + "{dollars(round.terms.valuation)} pre-money, {percent(round.terms.reserve)} reserve",
     ]
   }
+}
+
+fn grant_terms(grant: Grant) -> Text {
+  terms = "{counted(grant.options, "option")} over {counted(grant.schedule.months, "month")}, "
+    + "{grant.schedule.cliff_months}-month cliff"
+  if grant.exercise_price == 0 { return terms }
+  "{terms}, exercise price {fine_dollars(grant.exercise_price)}"
 }
