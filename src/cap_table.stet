@@ -1,7 +1,7 @@
 // Who holds what at one moment, and how each entry changes that.
 import time { Date }
 import unicode
-import ./amounts { Count, Money }
+import ./amounts { Count, Money, ticks_per_cent }
 import ./entries { Entry, Grant, Round, Shares }
 import ./pricing { NewShares, Refusal, add_counts }
 
@@ -31,6 +31,10 @@ pub spec fn exact_stake(holding: Holding) -> Int {
   holding.common + holding.grants.sum(grant => grant.options) + holding.preferred
 }
 
+spec fn cost_to_exercise(holding: Holding) -> Int {
+  holding.grants.sum(grant => grant.options * grant.exercise_price.units)
+}
+
 pub type CapTable {
   // By the owner's `unicode.name_key`, in the order that the owners joined.
   pub readonly holdings: Map<Text, Holding>,
@@ -38,16 +42,20 @@ pub type CapTable {
   pub readonly reserve: Count,
   pub readonly total: Count,
   pub readonly invested: Money,
+  // What it would cost to exercise every option, earned or not, in ticks.
+  exercise_cost: i128,
 }
   claim @holdings.values().sum(holding => exact_stake(holding)) + @reserve == @total
   claim @holdings.values().sum(holding => holding.invested.units) == @invested.units
+  claim @holdings.values().sum(holding => cost_to_exercise(holding)) == @exercise_cost
+  claim @exercise_cost <= Int.max_value() * 100
   // Whoever has put money in has investor shares for it, and nobody else has any.
   claim every _, holding in @holdings { (holding.invested > 0) == (holding.preferred > 0) }
 
 pub fn CapTable.new() -> CapTable {
   claim result.holdings.is_empty() and result.total == 0
 
-  CapTable { holdings: Map(), reserve: 0, total: 0, invested: 0 }
+  CapTable { holdings: Map(), reserve: 0, total: 0, invested: 0, exercise_cost: 0 }
 }
 
 // For a round, this returns the shares that it created.
@@ -106,6 +114,7 @@ spec fn CapTable.can_take(self, entry: Entry) -> Bool {
   match entry {
     :shares(shares) => @total + shares.count <= Int.max_value()
     :grant(grant) => @total - @reserve + grant.options <= Int.max_value()
+      and @exercise_cost + grant.options * grant.exercise_price.units <= Int.max_value() * 100
     :round(round) => round.terms.new_shares(@total - @reserve, @reserve) returns created
       and @total + created.for_reserve + created.for_investor <= Int.max_value()
       and @invested.units + round.terms.investment.units <= Int.max_value()
@@ -120,9 +129,12 @@ fn CapTable.issue(edit self, shares: Shares) {
 
 // What the reserve can't cover is newly created, which dilutes everyone.
 fn CapTable.grant(edit self, grant: Grant) {
+  exercise_cost = @exercise_cost + grant.exercise_cost()
+  if exercise_cost > i128(Int.max_value()) * ticks_per_cent { fail Refusal.too_large }
   from_reserve = min(grant.options, @reserve)
   @total = add_counts(@total, grant.options - from_reserve)
   @reserve -= from_reserve
+  @exercise_cost = exercise_cost
   edit holding = holding_of(edit @holdings, grant.owner)
   holding.grants.push(grant)
 }

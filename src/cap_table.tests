@@ -1,4 +1,4 @@
-import ./amounts { Usd }
+import ./amounts { FineUsd, Usd }
 import ./fixtures { grant_for, round_by, shares_for }
 
 fn CapTable.stakes(self) -> List<(Text, Int)> {
@@ -49,4 +49,13 @@ test "totals that can't be counted are refused" {
   expect company.apply(grant_for("Cy", Int.max_value(), "2025-02-01")) fails :too_large
   expect company.apply(round_by("Cy", "2025-02-01", most, most)) fails :too_large
   expect company == seeded()
+}
+
+test "all the options together may cost as many cents as can be counted, and no more" {
+  var company = seeded()
+  _ = company.apply(grant_for("Cy", 100, "2025-02-01", FineUsd.units(Int.max_value() - 1)))
+  _ = company.apply(grant_for("Di", 1, "2025-02-01", 0.01))
+  before = copy company
+  expect company.apply(grant_for("Eli", 1, "2025-02-01", 0.0001)) fails :too_large
+  expect company == before
 }

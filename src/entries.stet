@@ -18,6 +18,9 @@ pub data Grant {
   exercise_price: ExercisePrice = 0,
 }
 
+// What it would cost to exercise all of the options, in ticks.
+pub fn Grant.exercise_cost(self) -> i128 { i128(@options) * @exercise_price.units }
+
 pub data Round { name: Name, investor: Name, date: Date, terms: Terms }
 
 pub type Entry = shares(Shares) | grant(Grant) | round(Round)

@@ -29,6 +29,12 @@ test "an exercise price that can't be read is refused at its field, and kept the
   expect user.session.focused_name() == "exercise_price" and user.entries().is_empty()
 }
 
+test "a grant that would cost too much to count is refused" {
+  var user = Driver([])
+  expect user.press("gCy\r1b\r\r\r\r1,000,000,000\r").contains("too large")
+  expect user.entries().is_empty()
+}
+
 test "an exercise price is edited and undone like any other term" {
   free = grant_for("Cy", 100, "2025-01-01")
   var user = Driver([free])
