@@ -1,0 +1,114 @@
+// What a common share receives when an amount is divided, and what that leaves for an option.
+part proofs/share_value
+
+import ./amounts { Count, ExercisePrice, Money, PositiveCount, ticks_per_cent }
+
+// Options with one exercise price. Shares are a lot whose price is zero.
+pub data Lot { count: Count, exercise_price: ExercisePrice = 0 }
+
+pub spec fn count_of(lots: [Lot]) -> Int { lots.sum(lot => lot.count) }
+
+// What one share receives. It's never rounded, so it's kept as the fraction `ticks / shares`.
+pub data ShareValue { ticks: i128, shares: PositiveCount } where ticks >= 0
+
+// What the lots receive in ticks, times `shares`.
+pub spec fn ShareValue.owed_to(self, lots: [Lot]) -> Int {
+  claim result >= 0
+
+  lots.sum(lot => lot.count * max(@ticks - lot.exercise_price.units * @shares, 0))
+}
+
+// A cent, in the units of `owed_to`.
+pub spec fn ShareValue.cent(self) -> Int { 100 * @shares }
+
+// Whether this is the lowest value that pays out all of the amount, as `no_lower_value_pays_out`
+// shows.
+pub spec fn ShareValue.divides(self, cents: Int, lots: [Lot]) -> Bool {
+  @owed_to(lots) == cents * @cent() and if cents == 0 { @ticks == 0 }
+}
+
+// Returns the lowest value at which the lots receive all of the amount.
+pub fn ShareValue.paying_out(amount: Money, lots: [Lot]) -> ShareValue {
+  proved require count_of(lots) <= Int.max_value()
+  proved require amount == 0 or count_of(lots) > 0
+
+  claim never panics
+  claim result.divides(amount.units, lots)
+  claim result.ticks <= most_ticks * result.shares
+
+  if amount == 0 { return ShareValue { ticks: 0, shares: 1 } }
+  ShareValue.highest_within(i128(amount.units) * ticks_per_cent, lots)
+}
+
+// Returns the highest value at which the lots receive no more than that many ticks.
+pub fn ShareValue.highest_within(ticks: i128, lots: [Lot]) -> ShareValue {
+  proved require 0 < count_of(lots) <= Int.max_value()
+  require 0 <= ticks <= i128(1) << 126
+
+  claim never panics
+  claim terminates
+  claim result.owed_to(lots) == ticks * result.shares
+  claim result.ticks <= (ticks + Int.max_value()) * result.shares
+
+  // Suppose that every option is exercised, and what it costs is divided too. Then leave out those
+  // that would make a loss, which lowers the value, until none does.
+  var limit = i128.max_value()
+  prove count_up_to(lots, limit) == count_of(lots)
+  loop {
+    invariant limit >= 0 and count_up_to(lots, limit) > 0
+    invariant ticks + cost_up_to(lots, limit) < (limit + 1) * count_up_to(lots, limit)
+    decreases limit
+
+    (count, cost) = exercise_up_to(lots, limit)
+    prove count >= 1
+    value = ShareValue { ticks: ticks + cost, shares: count }
+    if value.whole_ticks() == limit {
+      proof owed_is_value_less_cost(value, lots, limit)
+      return value
+    }
+
+    proof dearer_lots_cost_more(lots, value.whole_ticks(), limit)
+    limit = value.whole_ticks()
+  }
+}
+
+// No share is worth more than the largest price and the largest exercise price together.
+const most_ticks = i128(Int.max_value()) * (ticks_per_cent + 1)
+
+fn ShareValue.whole_ticks(self) -> i128 { @ticks / @shares }
+
+// Returns the count and the cost in ticks of the lots whose price is at most `limit` ticks.
+fn exercise_up_to(lots: [Lot], limit: i128) -> (Count, i128) {
+  proved require count_of(lots) <= Int.max_value()
+
+  claim never panics
+  claim result.0 == count_up_to(lots, limit) and result.1 == cost_up_to(lots, limit)
+
+  var count: Count = 0, cost: i128 = 0
+  for at, lot in lots {
+    invariant count == count_up_to(lots[..at], limit) and cost == cost_up_to(lots[..at], limit)
+    invariant count <= count_of(lots[..at]) and 0 <= cost <= count * Int.max_value()
+
+    prove count_of(lots[..at + 1]) <= count_of(lots)
+    if lot.exercise_price.units > limit { continue }
+    count += lot.count
+    cost += i128(lot.count) * lot.exercise_price.units
+  }
+
+  (count, cost)
+}
+
+// Any value below the one that divides an amount would leave some of it unpaid.
+pub proof fn no_lower_value_pays_out(
+  value: ShareValue,
+  lower: ShareValue,
+  cents: Int,
+  lots: [Lot],
+) {
+  require value.divides(cents, lots)
+  require lower.ticks * value.shares < value.ticks * lower.shares
+
+  claim lower.owed_to(lots) < cents * lower.cent()
+
+  lower_value_pays_less(value, lower, lots)
+}
