@@ -1,11 +1,11 @@
 // Random companies and sales that are full of ties and near misses.
 import random
 import time { Date }
-import ./amounts { Hundredths, Usd }
+import ./amounts { ExercisePrice, FineUsd, Hundredths, Usd }
 import ./entries { Entry, Grant, Round, Shares }
 import ./fixtures { day }
 import ./history { Impossible }
-import ./model { Company, live }
+import ./model { Company, Value, live }
 import ./pricing { Terms }
 import ./sale { Sale }
 import ./vesting { Schedule }
@@ -29,7 +29,12 @@ pub fn random_entry(edit rng: random.Rng) -> Entry {
   count = if rng.below(2) == 0 { 60 } else { 1 + rng.below(200) }
   match rng.below(3) {
     0 => :shares(Shares { owner, count })
-    1 => :grant(Grant { owner, options: count, schedule: random_schedule(edit rng, date) })
+    1 => :grant(Grant {
+      owner,
+      options: count,
+      schedule: random_schedule(edit rng, date),
+      exercise_price: random_exercise_price(edit rng),
+    })
     else => :round(Round {
       name: "R{rng.below(100)}",
       investor: owner,
@@ -43,6 +48,15 @@ fn random_schedule(edit rng: random.Rng, start: Date) -> Schedule {
   if rng.below(2) == 0 { return Schedule { start, months: 48, cliff_months: 12 } }
   months = rng.below(7)
   Schedule { start, months, cliff_months: rng.below(min(months, 3) + 1) }
+}
+
+// A round's shares cost a few cents each.
+fn random_exercise_price(edit rng: random.Rng) -> ExercisePrice {
+  match rng.below(4) {
+    0 => 0
+    1 => 0.05
+    else => FineUsd.units(rng.below(10.pow(2 + rng.below(4))))
+  }
 }
 
 fn random_terms(edit rng: random.Rng) -> Terms {
@@ -71,7 +85,8 @@ fn random_price(edit rng: random.Rng, company: Company) -> Int {
   if invested == 0 or rng.below(2) == 0 { return rng.below(10.pow(2 + rng.below(9))) }
 
   preferred = company.owners.sum(owner => owner.preferred)
-  paid_shares = preferred + company.owners.sum(owner => owner.common + owner.earned)
-  turning_point = if rng.below(2) == 0 { invested } else { invested * paid_shares / preferred }
+  for_others =
+    company.receipts(Value { ticks: invested * 100, per: preferred }).sum() / (100 * preferred)
+  turning_point = if rng.below(2) == 0 { invested } else { invested + for_others }
   max(turning_point - 3 + rng.below(12), 0)
 }

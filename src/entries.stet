@@ -3,6 +3,7 @@ import time { Date }
 import unicode
 import ./amounts { ExercisePrice, PositiveCount }
 import ./pricing { Terms }
+import ./share_value { Lot }
 import ./vesting { Schedule }
 
 pub type Name = Text where not unicode.trim(it).is_empty(), "can't be blank"
@@ -20,6 +21,10 @@ pub data Grant {
 
 // What it would cost to exercise all of the options, in ticks.
 pub fn Grant.exercise_cost(self) -> i128 { i128(@options) * @exercise_price.units }
+
+pub fn Grant.earned_lot(self, date: Date) -> Lot {
+  Lot { count: @schedule.earned(@options, date), exercise_price: @exercise_price }
+}
 
 pub data Round { name: Name, investor: Name, date: Date, terms: Terms }
 

@@ -32,6 +32,24 @@ pub fn round_by(
   :round(Round { name: "{investor} round", investor, date: day(date), terms })
 }
 
+// Ada has 900,000 shares. On 2025-01-01, Dana has earned 100,000 options at $1 and 100,000 at $12.
+pub fn two_grants() -> List<Entry> {
+  [
+    shares_for("Ada", 900_000),
+    grant_for("Dana", 100_000, "2020-01-01", exercise_price: 1),
+    grant_for("Dana", 200_000, "2023-01-01", exercise_price: 12),
+  ]
+}
+
+// Fund pays $10 each for 200,000 shares.
+pub fn grant_and_round() -> List<Entry> {
+  [
+    shares_for("Ada", 700_000),
+    grant_for("Dana", 100_000, "2020-01-01", exercise_price: 3),
+    round_by("Fund", "2021-01-01", 8_000_000, 2_000_000),
+  ]
+}
+
 // The entry without the spaces around its names, as a form reads it.
 pub fn trimmed(entry: Entry) -> Entry {
   match entry {

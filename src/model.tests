@@ -85,7 +85,7 @@ fn Company.vest(edit self, today: Date) {
   }
 }
 
-fn Vesting.earned(self) -> Int {
+pub fn Vesting.earned(self) -> Int {
   schedule = @grant.schedule
   if @months_served < schedule.cliff_months { return 0 }
   if @months_served >= schedule.months { return @grant.options }
@@ -137,6 +137,7 @@ pub fn live(entered: [Entry], sale_date: Date) -> Life {
 pub data Proceeds {
   money_back: Int,
   percentage: Int,
+  share_value: Value,
   refunds: List<Int>,
   for_preferred: List<Int>,
   for_common: List<Int>,
@@ -150,14 +151,52 @@ pub fn Company.sell(self, price: Int) -> Proceeds? {
   if common.sum() + preferred.sum() == 0 { return none }
 
   money_back = min(price, invested.sum())
-  percentage = price * preferred.sum() / (common.sum() + preferred.sum())
+  as_common = @value_paying(price, preferred.sum())
+  percentage = preferred.sum() * as_common.ticks / (100 * as_common.per)
+  rest = price - max(money_back, percentage)
+  share_value = @value_paying(rest, 0)
   Proceeds {
     money_back,
     percentage,
+    share_value,
     refunds: share_out(if money_back >= percentage { money_back } else { 0 }, invested),
     for_preferred: share_out(if money_back >= percentage { 0 } else { percentage }, preferred),
-    for_common: share_out(price - max(money_back, percentage), common),
+    for_common: share_out(rest, @receipts(share_value)),
   }
+}
+
+// `per` shares receive this many hundredths of a cent.
+pub data Value { ticks: Int, per: Int = 1 }
+
+// What each owner's common shares and earned options receive, in hundredths of a cent times `per`.
+pub fn Company.receipts(self, value: Value) -> List<Int> {
+  var received = @owners.map(owner => owner.common * value.ticks)
+  for vesting in @vestings {
+    gain = value.ticks - vesting.grant.exercise_price.units * value.per
+    if gain > 0 { received[vesting.owner_index] += vesting.earned() * gain }
+  }
+
+  received
+}
+
+// Tries every set of grants that might be exercised. Unless there's nothing to pay, only one value
+// can be right, since a higher one pays more.
+fn Company.value_paying(self, cents: Int, converted: Int) -> Value {
+  if cents == 0 { return Value { ticks: 0 } }
+
+  for exercised in 0..1 << @vestings.size {
+    var value = Value { ticks: cents * 100, per: converted + @owners.sum(owner => owner.common) }
+    for at, vesting in @vestings {
+      if (exercised >> at) % 2 == 0 { continue }
+      value.ticks += vesting.earned() * vesting.grant.exercise_price.units
+      value.per += vesting.earned()
+    }
+
+    paid = @receipts(value).sum() + converted * value.ticks
+    if value.per > 0 and paid == cents * 100 * value.per { return value }
+  }
+
+  panic("no value pays out {cents} cents")
 }
 
 // Each odd cent goes to whoever is furthest short of their exact part, or to the earliest of those.
@@ -165,8 +204,8 @@ fn share_out(cents: Int, weights: [Int]) -> List<Int> {
   if cents == 0 { return List.filled(weights.size, 0) }
 
   whole = weights.sum()
-  var parts = weights.map(weight => cents * weight / whole)
-  var shortfalls = weights.map(weight => cents * weight % whole)
+  var parts = weights.map(weight => Int(i128(cents) * weight / whole))
+  var shortfalls = weights.map(weight => i128(cents) * weight % whole)
   while parts.sum() < cents {
     var neediest = 0
     for at, shortfall in shortfalls {

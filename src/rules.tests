@@ -42,6 +42,8 @@ fn compare_sale(past: History, sale: Sale, at_sale: Company) {
   payouts = settlement.payouts
   expect settlement.choice.money_back.units == expected.money_back
   expect settlement.choice.percentage.units == expected.percentage
+  expect settlement.share_value.ticks * expected.share_value.per
+    == i128(expected.share_value.ticks) * settlement.share_value.shares
   expect payouts.map(paid => paid.refund.units) == expected.refunds
   expect payouts.map(paid => paid.for_preferred.units) == expected.for_preferred
   expect payouts.map(paid => paid.for_common.units) == expected.for_common
@@ -83,4 +85,20 @@ fn outcome_of(seed: u32) -> Text {
   if proceeds.money_back < invested { return "short" }
   if proceeds.money_back == proceeds.percentage { return "tie" }
   if proceeds.money_back > proceeds.percentage { "money back" } else { "percentage" }
+}
+
+test "the fixed cases have options that are paid despite their price, and others that aren't" {
+  var paid = 0, unpaid = 0
+  for seed in 0..fixed_cases {
+    (entered, sale) = random_case(u32(seed))
+    company = live(entered, sale.date).at_sale catch Impossible(_) { continue }
+    value = company.sell(sale.price.units)?.share_value else continue
+    for vesting in company.vestings {
+      price = vesting.grant.exercise_price.units
+      if price == 0 or vesting.earned() == 0 or value.ticks == 0 { continue }
+      if price * value.per < value.ticks { paid += 1 } else { unpaid += 1 }
+    }
+  }
+
+  expect paid >= 20 and unpaid >= 20
 }

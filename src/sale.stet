@@ -2,11 +2,21 @@
 import time { Date }
 import ./amounts { Count, Money, Usd }
 import ./cap_table { CapTable, Holding, exact_stake }
+import ./rounding { odd_cents_are_few, round_to_total }
+import ./share_value { Lot, ShareValue, count_of }
 
 pub data Sale { price: Money, date: Date }
 
 // What an owner brings to a sale. `common` includes the options that have been earned.
-pub data Position { owner: Text, common: Count, unearned: Count, preferred: Count, invested: Money }
+pub data Position {
+  owner: Text,
+  common: Count,
+  // What `common` is made of: the shares, and then each grant's earned options.
+  lots: List<Lot>,
+  unearned: Count,
+  preferred: Count,
+  invested: Money,
+}
 
 pub data Payout { position: Position, refund: Usd, for_preferred: Usd, for_common: Usd }
 
@@ -28,6 +38,10 @@ pub fn Choice.takes_percentage(self) -> Bool { @percentage > @money_back }
 pub type Settlement {
   pub readonly price: Money,
   pub readonly choice: Choice,
+  // What a share would receive if the investors' were common, which sets their percentage.
+  converted_value: ShareValue,
+  // What a common share receives, once the investors are paid.
+  pub readonly share_value: ShareValue,
   pub readonly payouts: List<Payout>,
 }
   // Payouts add up exactly to the proceeds, and none is negative.
@@ -35,12 +49,17 @@ pub type Settlement {
   claim every paid in @payouts {
     paid.refund >= 0 and paid.for_preferred >= 0 and paid.for_common >= 0
   }
-  // The investors choose between what they put in, as far as the price covers it, and their part of
-  // the shares and earned options.
+  // The investors choose between what they put in, as far as the price covers it, and what their
+  // shares would receive as common ones.
   claim @choice.money_back.units == min(@price.units, all_invested(@payouts))
   claim all_common(@payouts) + all_preferred(@payouts) > 0
-    and @choice.percentage.units
-      == @price.units * all_preferred(@payouts) / (all_common(@payouts) + all_preferred(@payouts))
+  claim 0 <= all_preferred(@payouts) <= Int.max_value()
+    and @converted_value.divides(
+      @price.units,
+      all_lots(@payouts) + [Lot { count: all_preferred(@payouts) }],
+    )
+  claim @choice.percentage.units
+    == all_preferred(@payouts) * @converted_value.ticks / @converted_value.cent()
   // They get the greater of those, and never both. `takes_percentage` says which they got.
   claim refunded(@payouts) + converted(@payouts)
     == max(@choice.money_back.units, @choice.percentage.units)
@@ -48,10 +67,9 @@ pub type Settlement {
     if @choice.percentage > @choice.money_back { paid.refund == 0 } else { paid.for_preferred == 0 }
   }
   claim @choice.takes_percentage() == (converted(@payouts) > 0)
-  // Each amount is shared out by what earns it. Unearned options have no weight in any.
+  // The investors' amount is shared out by what earns it.
   claim every paid in @payouts {
     held = paid.position
-    rest = @price.units - refunded(@payouts) - converted(@payouts)
     is_in_proportion(paid.refund, refunded(@payouts), held.invested.units, all_invested(@payouts))
       and is_in_proportion(
         paid.for_preferred,
@@ -59,8 +77,20 @@ pub type Settlement {
         held.preferred,
         all_preferred(@payouts),
       )
-      and is_in_proportion(paid.for_common, rest, held.common, all_common(@payouts))
   }
+  // The rest goes to common shares and earned options, at one share value.
+  claim @share_value.divides(
+    @price.units - refunded(@payouts) - converted(@payouts),
+    all_lots(@payouts),
+  )
+  claim every paid in @payouts {
+    is_paid_at(paid.for_common, @share_value, paid.position.lots)
+  }
+  claim every paid in @payouts { count_of(paid.position.lots) == paid.position.common }
+
+spec fn all_lots(payouts: [Payout]) -> [Lot] { lots_of(payouts.map(paid => paid.position)) }
+
+spec fn lots_of(positions: [Position]) -> [Lot] { positions.flat_map(position => position.lots) }
 
 spec fn all_common(payouts: [Payout]) -> Int { payouts.sum(paid => paid.position.common) }
 
@@ -77,6 +107,7 @@ pub fn Settlement.totals(self) -> Payout {
   claim result.refund.units == refunded(@payouts)
     and result.for_preferred.units == converted(@payouts)
   claim result.position.common == all_common(@payouts)
+    and result.position.lots == all_lots(@payouts)
     and result.position.unearned == @payouts.sum(paid => paid.position.unearned)
     and result.position.preferred == all_preferred(@payouts)
     and result.position.invested.units == all_invested(@payouts)
@@ -85,6 +116,7 @@ pub fn Settlement.totals(self) -> Payout {
     position: Position {
       owner: "Total",
       common: @payouts.sum(paid => paid.position.common),
+      lots: @payouts.flat_map(paid => paid.position.lots),
       unearned: @payouts.sum(paid => paid.position.unearned),
       preferred: @payouts.sum(paid => paid.position.preferred),
       invested: @payouts.sum(paid => paid.position.invested),
@@ -113,6 +145,7 @@ pub fn Sale.settle(self, company: CapTable) -> Settlement {
       earned = earned_by(holding, @date)
       position.owner == holding.owner
         and position.common == holding.common + earned
+        and is_each_lot_of(position.lots, holding, @date)
         and position.unearned == holding.grants.sum(grant => grant.options) - earned
         and position.preferred == holding.preferred
         and position.invested == holding.invested
@@ -138,6 +171,15 @@ spec fn earned_by(holding: Holding, date: Date) -> Int {
   holding.grants.sum(grant => grant.schedule.earned(grant.options, date))
 }
 
+spec fn is_each_lot_of(lots: [Lot], holding: Holding, date: Date) -> Bool {
+  lots.size == 1 + holding.grants.size
+    and lots[0] == Lot { count: holding.common, exercise_price: 0 }
+    and every i, grant in holding.grants {
+      lots[1 + i].count == grant.schedule.earned(grant.options, date)
+        and lots[1 + i].exercise_price == grant.exercise_price
+    }
+}
+
 spec fn has_nothing_to_sell(holding: Holding, date: Date) -> Bool {
   holding.common == 0 and holding.preferred == 0 and earned_by(holding, date) == 0
 }
@@ -147,12 +189,14 @@ fn position_on(holding: Holding, date: Date) -> Position {
 
   claim never panics
   claim result.common + result.preferred <= exact_stake(holding)
+  claim is_each_lot_of(result.lots, holding, date) and count_of(result.lots) == result.common
 
   prove 0 <= earned_by(holding, date) <= holding.grants.sum(grant => grant.options)
   earned = holding.earned_options(date)
   Position {
     owner: holding.owner,
     common: holding.common + earned,
+    lots: [Lot { count: holding.common }] + holding.grants.map(grant => grant.earned_lot(date)),
     unearned: holding.options() - earned,
     preferred: holding.preferred,
     invested: holding.invested,
@@ -162,6 +206,7 @@ fn position_on(holding: Holding, date: Date) -> Position {
 fn distribute(price: Money, positions: [Position]) -> Settlement {
   proved require positions.sum(position => position.common + position.preferred) <= Int.max_value()
   proved require positions.sum(position => position.invested.units) <= Int.max_value()
+  proved require every position in positions { count_of(position.lots) == position.common }
 
   claim never panics
   claim fails == positions.all(position => position.common == 0 and position.preferred == 0)
@@ -179,13 +224,14 @@ fn distribute(price: Money, positions: [Position]) -> Settlement {
   proof sum_fits(common)
   proof sum_fits(preferred)
   proof sum_fits(invested)
-  paid_shares = common.sum() + preferred.sum()
-  if paid_shares == 0 { fail NobodyToPay {} }
+  if common.sum() + preferred.sum() == 0 { fail NobodyToPay {} }
 
+  lots = positions.flat_map(position => position.lots)
+  investors = Lot { count: preferred.sum() }
+  converted_value = ShareValue.paying_out(price, lots + [investors])
   choice = Choice {
     money_back: min(price, Usd.units(invested.sum())),
-    percentage: price.mul_div(preferred.sum(), paid_shares, :floor)
-      else panic("a part of the price fits"),
+    percentage: Usd.units(Int(converted_value.paid_for([investors]).cents)),
   }
 
   to_refund: Money = if choice.takes_percentage() { 0 } else { choice.money_back }
@@ -195,7 +241,9 @@ fn distribute(price: Money, positions: [Position]) -> Settlement {
   prove if preferred.sum() == 0 { choice.percentage == 0 }
   refunds = divide(to_refund, invested)
   for_preferred = divide(to_preferred, preferred)
-  for_common = divide(price - to_refund - to_preferred, common)
+  rest: Money = price - to_refund - to_preferred
+  share_value = ShareValue.paying_out(rest, lots)
+  for_common = divide_at(share_value, rest, positions)
   var payouts = List<Payout>()
   for i, position in positions {
     payouts.push(Payout {
@@ -213,7 +261,7 @@ fn distribute(price: Money, positions: [Position]) -> Settlement {
   prove all_common(payouts) == common.sum()
   prove all_preferred(payouts) == preferred.sum()
   prove all_invested(payouts) == invested.sum()
-  Settlement { price, choice, payouts }
+  Settlement { price, choice, converted_value, share_value, payouts }
 }
 
 // No running total overflows on the way to a sum that fits.
@@ -246,4 +294,24 @@ fn divide(amount: Money, weights: [Int]) -> List<Usd> {
 
   if amount == 0 { return List.filled(weights.size, Usd(0)) }
   amount.split_by_weights(weights) else panic("a class that holds nothing is owed nothing")
+}
+
+// Whether `part` is less than a cent from what the lots receive at that value.
+spec fn is_paid_at(part: Usd, value: ShareValue, lots: [Lot]) -> Bool {
+  (part.units - 1) * value.cent() < value.owed_to(lots) < (part.units + 1) * value.cent()
+}
+
+fn divide_at(value: ShareValue, amount: Money, positions: [Position]) -> List<Usd> {
+  proved require value.divides(amount.units, lots_of(positions))
+
+  claim never panics
+  claim result.size == positions.size
+  claim result.sum(part => part.units) == amount.units
+  claim every i, position in positions {
+    result[i] >= 0 and is_paid_at(result[i], value, position.lots)
+  }
+
+  exact = positions.map(position => value.paid_for(position.lots))
+  proof odd_cents_are_few(amount.units, exact, value.cent())
+  round_to_total(amount, exact)
 }

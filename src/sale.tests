@@ -1,5 +1,5 @@
 import ./entries { Entry }
-import ./fixtures { day, grant_for, round_by, shares_for }
+import ./fixtures { day, grant_and_round, grant_for, round_by, shares_for, two_grants }
 import ./history { History }
 
 fn paid(entries: List<Entry>, price: Money, date: Str = "2030-01-01") -> List<Usd> {
@@ -69,6 +69,57 @@ test "if only unearned options are held, the investors or nobody can be paid" {
   expect paid([grant, round_by("Fund", "2025-02-01", 8, 2)], 100, "2025-03-01") == [0, 100]
   expect paid([grant], 100, "2025-03-01") fails NobodyToPay {}
   expect paid([], 100) fails NobodyToPay {}
+}
+
+test "an option receives the share value less its exercise price, or nothing" {
+  entries = copy two_grants()[..2]
+  expect paid(entries, 9_900_000) == [9_000_000, 900_000]
+  expect paid(entries, 900_000) == [900_000, 0]
+  expect paid(entries, 450_000) == [450_000, 0]
+}
+
+test "each of an owner's grants counts separately" {
+  expect paid(two_grants(), 9_900_000, "2025-01-01") == [9_000_000, 900_000]
+  expect paid(two_grants(), 20_700_000, "2025-01-01") == [18_000_000, 2_700_000]
+}
+
+test "exercise prices raise the investors' percentage" {
+  expect paid(grant_and_round(), 9_800_000) == [7_070_000, 710_000, 2_020_000]
+  expect paid(grant_and_round(), 9_700_000) == [7_000_000, 700_000, 2_000_000]
+}
+
+test "a refund can leave the share value below an exercise price" {
+  expect paid(grant_and_round(), 4_000_000) == [2_000_000, 0, 2_000_000]
+}
+
+test "the share value isn't rounded, but each owner's sum is" {
+  entries: List<Entry> = [
+    shares_for("Ada", 1),
+    shares_for("Ben", 1),
+    grant_for("Dana", 1, "2020-01-01", 0.005),
+  ]
+  expect paid(entries, 1) == [0.34, 0.33, 0.33]
+}
+
+test "if nobody has shares, the cheapest options are paid, however low the price" {
+  entries: List<Entry> = [
+    grant_for("Dana", 100, "2020-01-01", 5),
+    grant_for("Eli", 100, "2020-01-01", 6),
+  ]
+  expect paid(entries, 50) == [50, 0]
+  expect paid(entries, 0) == [0, 0]
+}
+
+test "the most options, at the highest cost, can be sold for the most money" {
+  half = 1 << 62
+  entries: List<Entry> = [shares_for("Ada", half), grant_for("Dana", half - 1, "2020-01-01", 0.02)]
+  expect paid(entries, Usd.units(Int.max_value())) == [Usd.units(Int.max_value()), 0]
+
+  options: List<Entry> = [
+    grant_for("Cy", half, "2020-01-01", 0.01),
+    grant_for("Di", half - 1, "2020-01-01", 0.01),
+  ]
+  expect paid(options, Usd.units(Int.max_value())) == [Usd.units(half), Usd.units(half - 1)]
 }
 
 test "the most shares can be sold for the most money" {

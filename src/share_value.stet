@@ -2,6 +2,7 @@
 part proofs/share_value
 
 import ./amounts { Count, ExercisePrice, Money, PositiveCount, ticks_per_cent }
+import ./rounding { ExactAmount }
 
 // Options with one exercise price. Shares are a lot whose price is zero.
 pub data Lot { count: Count, exercise_price: ExercisePrice = 0 }
@@ -34,7 +35,7 @@ pub fn ShareValue.paying_out(amount: Money, lots: [Lot]) -> ShareValue {
 
   claim never panics
   claim result.divides(amount.units, lots)
-  claim result.ticks <= most_ticks * result.shares
+  claim result.whole_ticks() <= most_ticks
 
   if amount == 0 { return ShareValue { ticks: 0, shares: 1 } }
   ShareValue.highest_within(i128(amount.units) * ticks_per_cent, lots)
@@ -74,6 +75,25 @@ pub fn ShareValue.highest_within(ticks: i128, lots: [Lot]) -> ShareValue {
 
 // No share is worth more than the largest price and the largest exercise price together.
 const most_ticks = i128(Int.max_value()) * (ticks_per_cent + 1)
+
+// What the lots receive after their exercise costs. None of them makes a loss.
+pub fn ShareValue.paid_for(self, lots: [Lot]) -> ExactAmount {
+  require lots.sum(lot => lot.count) <= Int.max_value(), @whole_ticks() <= most_ticks
+
+  claim never panics
+  claim result.parts() == @owed_to(lots) and result.whole == @cent()
+
+  // The value's cents, ticks and fraction are multiplied apart, so that each product fits.
+  value = @whole_ticks()
+  (count, cost) = exercise_up_to(lots, value)
+  fractions = @ticks % @shares * count
+  ticks = value % ticks_per_cent * count + fractions / @shares - cost
+  cents = value / ticks_per_cent * count + ticks.floor_div(ticks_per_cent)
+  part = ticks.floor_mod(ticks_per_cent) * @shares + fractions % @shares
+  proof owed_is_value_less_cost(self, lots, value)
+  prove cents * @cent() + part == @owed_to(lots)
+  ExactAmount { cents, part, whole: i128(@shares) * ticks_per_cent }
+}
 
 fn ShareValue.whole_ticks(self) -> i128 { @ticks / @shares }
 

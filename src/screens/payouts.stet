@@ -125,7 +125,8 @@ fn explain_choice(settlement: Settlement, totals: Payout) {
   choice = settlement.choice
   held = totals.position
   paid_shares = held.common + held.preferred
-  percentage = "their {percent_of(held.preferred, paid_shares)} ({dollars(choice.percentage)})"
+  part = percent_of(choice.percentage.units, settlement.price.units)
+  percentage = "their {part} ({dollars(choice.percentage)})"
   money_back = if choice.money_back < held.invested {
     "all that there is toward their {dollars(held.invested)}"
   } else {
@@ -149,7 +150,7 @@ fn explain_choice(settlement: Settlement, totals: Payout) {
 fn explain_options(unearned: Int, ungranted: Int) {
   ui.text(
     "Shares include earned options. Nothing is paid for {unearned.with_commas()} unearned and "
-      + "{counted(ungranted, "ungranted option")}. Payouts are before exercise costs and taxes.",
+      + "{counted(ungranted, "ungranted option")}. Payouts are after exercise costs and before taxes.",
     style: ui.theme().muted,
   )
 }

@@ -115,8 +115,7 @@ test "every cell of a sale, and the investors' choice, is the model's" {
   expect screen.contains("and {company.reserve.with_commas()} ungranted")
 
   preferred = company.owners.sum(owner => owner.preferred)
-  part =
-    percent_text(preferred, preferred + company.owners.sum(owner => owner.common + owner.earned))
+  part = percent_text(proceeds.percentage, price)
   expect screen.contains("Investors take") == (preferred > 0)
   expect screen.contains("Investors take their {part}") == (proceeds.for_preferred.sum() > 0)
 }
