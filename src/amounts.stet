@@ -73,6 +73,14 @@ pub fn dollars_and_cents(amount: Usd) -> Text { "${amount.text().with_commas()}"
 // Leaves out the cents if there are none.
 pub fn dollars(amount: Usd) -> Text { dollars_and_cents(amount).trim_suffix(".00") }
 
+pub fn nearest_dollar(cents: i128) -> Text { "${((cents + 50) / 100).text().with_commas()}" }
+
+// Shows `ticks / shares` in dollars, to four decimal places.
+pub fn nearest_tick(ticks: i128, shares: PositiveCount) -> Text {
+  price = (ticks + shares / 2) / shares
+  "${(price / 10_000).text().with_commas()}.{Int(price % 10_000).zero_pad(4)}"
+}
+
 pub fn fine_dollars(price: FineUsd) -> Text { "${price.text().with_commas()}" }
 
 // As in "$0.0125", "$0.30" or "$2".

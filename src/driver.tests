@@ -31,3 +31,9 @@ pub fn Driver.press(edit self, keys: Str) -> Text {
   frame = @session.render((edit provider) => with ui.View = edit provider { view.show(edit state) })
   frame.text().words().list().join(" ")
 }
+
+// Reads the whole dollars that follow these words, up to the end of their sentence.
+pub fn dollars_after(screen: Str, words: Str) -> Int {
+  rest = screen.cut_text("{words}$").1 else panic("the screen doesn't say {words}")
+  rest.cut('.').0.replace(",", "").to_int() else panic("that isn't a number")
+}

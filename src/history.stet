@@ -3,10 +3,11 @@ part history_spec, proofs/history
 
 import time { Date }
 import unicode
-import ./amounts { PositiveCount, Usd }
+import ./amounts { Count, PositiveCount, Usd, nearest_dollar, nearest_tick, ticks_per_cent }
 import ./cap_table { CapTable, Holding }
 import ./entries { Entry, Round }
 import ./pricing { NewShares, Refusal }
+import ./share_value { Lot, ShareValue }
 
 // `entry_index` is the round's position in the History's entries.
 pub data ClosedRound { entry_index: Size, round: Round, created: NewShares }
@@ -125,16 +126,15 @@ pub fn History.share_price(self, stage_index: Size) -> SharePrice? {
   none
 }
 
-// Shows what that many shares are worth, to the nearest dollar.
-pub fn SharePrice.value_of(self, count: Int) -> Text {
-  rounded = i128(@valuation.units).mul_div(count, i128(@shares) * 100, :half_up)
-    else panic("a product of two Ints fits")
-  "${rounded.text().with_commas()}"
+// Shows what the lots are worth after their exercise costs, to the nearest dollar.
+pub fn SharePrice.net_value_of(self, lots: [Lot]) -> Text {
+  nearest_dollar(ShareValue { ticks: @ticks(), shares: @shares }.paid_for(lots).cents)
 }
 
+pub fn SharePrice.value_of(self, count: Count) -> Text { @net_value_of([Lot { count }]) }
+
 pub fn SharePrice.per_share(self) -> Text {
-  hundredths_of_cents = i128(@valuation.units) * 100
-  if hundredths_of_cents < @shares { return "under $0.0001" }
-  price = (hundredths_of_cents + @shares / 2) / @shares
-  "${(price / 10_000).text().with_commas()}.{Int(price % 10_000).zero_pad(4)}"
+  if @ticks() < @shares { "under $0.0001" } else { nearest_tick(@ticks(), @shares) }
 }
+
+fn SharePrice.ticks(self) -> i128 { i128(@valuation.units) * ticks_per_cent }

@@ -87,6 +87,29 @@ test "a file that an earlier build saved is shown on every screen, and left as i
   })
 }
 
+test "an exercise price can be added to an earlier build's file, undone, and kept" with scenarios {
+  scenarios.run(main.main, autostart: false, () => {
+    write_file("offer.json", saved_example)
+    program = start_copy()
+    charge_dana = "{select(4)}\r{down.repeat(5)}{clear}0.30\r3"
+    press(program, charge_dana)
+    for amount in [
+      "$0.7223", "$2,889,369.37", "$1,993,664.86", "$101,127.93", "$15,837.84", "$10,000,000.00",
+    ] {
+      expect screen_of(program).contains(amount)
+    }
+
+    press(program, "u")
+    expect screen_of(program).contains("$27,027.03")
+    press(program, "{charge_dana}q")
+    expect program.exit_code() == 0
+
+    reopened = start_copy()
+    press(reopened, "3")
+    expect screen_of(reopened).contains("$15,837.84")
+  })
+}
+
 test "a date that's left blank is today's" with scenarios {
   scenarios.run(main.main, autostart: false, () => {
     program = start_copy()

@@ -95,6 +95,10 @@ pub fn ShareValue.paid_for(self, lots: [Lot]) -> ExactAmount {
   ExactAmount { cents, part, whole: i128(@shares) * ticks_per_cent }
 }
 
+pub fn ShareValue.is_above(self, price: ExercisePrice) -> Bool {
+  @ticks > i128(price.units) * @shares
+}
+
 fn ShareValue.whole_ticks(self) -> i128 { @ticks / @shares }
 
 // Returns the count and the cost in ticks of the lots whose price is at most `limit` ticks.

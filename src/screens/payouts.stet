@@ -1,10 +1,11 @@
 // What each owner would receive in a sale, and why the investors choose as they do.
 import extra/term_ui as ui
 import extra/tui { Style }
-import /src/amounts { counted, dollars, dollars_and_cents, percent_of }
+import /src/amounts { counted, dollars, dollars_and_cents, nearest_tick, percent_of }
 import /src/app { App }
 import /src/history { SharePrice }
 import /src/sale { Payout, Sale, Settlement }
+import /src/share_value { Lot, ShareValue }
 import ./notes
 
 const least_name_width = 12
@@ -45,11 +46,17 @@ fn outcome(edit state: App, current: Sale) {
 
   totals = settlement.totals()
   later = state.history.entries.count(entry => entry.is_after(current.date))
+  var unpaid = 0
+  for _, holding in company.holdings {
+    unpaid += holding.unpaid_options(current.date, settlement.share_value)
+  }
+
   ui.with_size((width, height) => {
     state.selected_payout = payout_table(settlement.payouts, totals, state.selected_payout, width)
     notes.show(height, () => {
       if later > 0 { warn_of_later_entries(later) }
       if totals.position.preferred > 0 { explain_choice(settlement, totals) }
+      explain_share_value(settlement.share_value, unpaid)
       explain_options(totals.position.unearned, company.reserve)
     })
   })
@@ -124,7 +131,6 @@ fn warn_of_later_entries(count: Int) {
 fn explain_choice(settlement: Settlement, totals: Payout) {
   choice = settlement.choice
   held = totals.position
-  paid_shares = held.common + held.preferred
   part = percent_of(choice.percentage.units, settlement.price.units)
   percentage = "their {part} ({dollars(choice.percentage)})"
   money_back = if choice.money_back < held.invested {
@@ -142,15 +148,23 @@ fn explain_choice(settlement: Settlement, totals: Payout) {
   ui.text("Investors take {taken}, not {refused}.", style: Style { bold: true })
 
   average_price = SharePrice { valuation: held.invested, shares: held.preferred }
-  ui.text(
-    "Their percentage is the greater above a price of about {average_price.value_of(paid_shares)}."
-  )
+  turning_point = average_price.net_value_of(held.lots + [Lot { count: held.preferred }])
+  ui.text("Their percentage is the greater above a price of about {turning_point}.")
+}
+
+fn explain_share_value(value: ShareValue, unpaid: Int) {
+  var text = "The share value is {nearest_tick(value.ticks, value.shares)}."
+  if unpaid > 0 {
+    text += " {counted(unpaid, "earned option")} {if unpaid == 1 { "receives" } else { "receive" }} nothing."
+  }
+
+  ui.text("{text} Payouts are after exercise costs and before taxes.")
 }
 
 fn explain_options(unearned: Int, ungranted: Int) {
   ui.text(
     "Shares include earned options. Nothing is paid for {unearned.with_commas()} unearned and "
-      + "{counted(ungranted, "ungranted option")}. Payouts are after exercise costs and before taxes.",
+      + "{counted(ungranted, "ungranted option")}.",
     style: ui.theme().muted,
   )
 }

@@ -1,7 +1,8 @@
 import /src/cases { random_case }
-import /src/driver { Driver, clear, left, right }
+import /src/driver { Driver, clear, dollars_after, left, right }
+import /src/entries { Entry }
 import /src/example
-import /src/fixtures { grant_for, round_by, shares_for }
+import /src/fixtures { grant_and_round, grant_for, round_by, shares_for, two_grants }
 import /src/model { Company, Proceeds, live, percent_text }
 
 test "typing a price and a date shows the payouts" {
@@ -25,6 +26,51 @@ test "a small sale shows each investor's refund" {
   expect screen.contains("Investors take their money back ($10,000,000)")
   expect user.press("p{clear}5m\r").contains("take all that there is toward their $10,000,000")
   expect user.press("u").replace(" Undid the last change.", "") == screen
+}
+
+fn sold(entries: List<Entry>, price: Str) -> Text {
+  var user = Driver(entries)
+  user.press("p{price}\r2025-01-01\r")
+}
+
+test "the share value is given, with any earned options that receive nothing" {
+  (count, price, said) = each(
+    (2, "9.9m", "$10.0000."),
+    (2, "900k", "$1.0000. 100,000 earned options receive nothing."),
+    (2, "450k", "$0.5000. 100,000 earned options receive nothing."),
+    (3, "9.9m", "$10.0000. 100,000 earned options receive nothing."),
+    (3, "20.7m", "$20.0000."),
+  )
+  expect sold(copy two_grants()[..count], price)
+    .contains("The share value is {said} Payouts are after exercise costs and before taxes.")
+}
+
+test "the share value is shown to four decimal places" {
+  expect sold(
+    [shares_for("Ada", 1), shares_for("Ben", 1), grant_for("Dana", 1, "2020-01-01", 0.005)],
+    "1",
+  ).contains("share value is $0.3350.")
+  expect sold(
+    [grant_for("Dana", 100, "2020-01-01", 5), grant_for("Eli", 100, "2020-01-01", 6)],
+    "50",
+  ).contains("share value is $5.5000.")
+  expect sold([shares_for("Ada", 3)], "2").contains("share value is $0.6667.")
+  expect sold([shares_for("Ada", 3), grant_for("Cy", 1, "2020-01-01")], "0")
+    .contains("share value is $0.0000. 1 earned option receives nothing.")
+}
+
+test "the investors' percentage is a part of the price, and wins where it's said to" {
+  expect sold(grant_and_round(), "9.8m").contains("Investors take their 20.61% ($2,020,000), not")
+  tie = sold(grant_and_round(), "9.7m")
+  expect tie.contains("Investors take their money back ($2,000,000)")
+  expect tie.contains("above a price of about $9,700,000.")
+  expect sold(grant_and_round(), "9,700,001").contains("Investors take their 20.62%")
+}
+
+test "the share value is what's left after a refund, and Shares counts unpaid options" {
+  screen = sold(grant_and_round(), "4m")
+  expect screen.contains("their money back ($2,000,000), not their 21.50% ($860,000).")
+  expect screen.contains("share value is $2.8571.") and screen.contains("Dana 100,000 - - $0.00")
 }
 
 test "the arrows move the sale across a cliff" {
@@ -100,6 +146,15 @@ fn model_table(company: Company, proceeds: Proceeds, price: Int) -> Text {
   "{text}Total {model_cells(company, proceeds, price, 0, company.owners.size)}"
 }
 
+// The price is given to the nearest dollar, and the percentage has to gain a whole cent to win.
+fn check_turning_point(screen: Str, company: Company) {
+  cents = 100 * dollars_after(screen, "above a price of about ")
+  preferred = company.owners.sum(owner => owner.preferred)
+  one_cent_more = 1 + company.owners.sum(owner => owner.common + owner.earned).ceil_div(preferred)
+  expect company.sell(max(cents - 50, 0))?.for_preferred.sum() == 0
+  expect company.sell(cents + 50 + one_cent_more)?.refunds.sum() == 0
+}
+
 test "every cell of a sale, and the investors' choice, is the model's" {
   (entered, offer) = random_case(u32(each(0..200)))
   company = live(entered, offer.date).at_sale catch history.Impossible(_) { return }
@@ -114,8 +169,15 @@ test "every cell of a sale, and the investors' choice, is the model's" {
   expect screen.contains(model_table(company, proceeds, price))
   expect screen.contains("and {company.reserve.with_commas()} ungranted")
 
+  value = proceeds.share_value
+  unpaid = company.vestings
+    .filter(vesting => vesting.grant.exercise_price.units * value.per >= value.ticks)
+    .sum(vesting => vesting.earned())
+  expect screen.contains(". {unpaid.with_commas()} earned option") == (unpaid > 0)
+
   preferred = company.owners.sum(owner => owner.preferred)
   part = percent_text(proceeds.percentage, price)
   expect screen.contains("Investors take") == (preferred > 0)
   expect screen.contains("Investors take their {part}") == (proceeds.for_preferred.sum() > 0)
+  if preferred > 0 { check_turning_point(screen, company) }
 }
