@@ -165,6 +165,12 @@ pub fn Company.sell(self, price: Int) -> Proceeds? {
   }
 }
 
+// Whether the grant's earned options receive anything in a sale for that price.
+pub fn Company.pays(self, grant: Grant, price: Int) -> Bool {
+  value = @sell(price)?.share_value else return false
+  value.ticks > grant.exercise_price.units * value.per
+}
+
 // `per` shares receive this many hundredths of a cent.
 pub data Value { ticks: Int, per: Int = 1 }
 

@@ -49,6 +49,12 @@ fn compare_sale(past: History, sale: Sale, at_sale: Company) {
   expect payouts.map(paid => paid.for_common.units) == expected.for_common
   expect payouts.map(paid => (paid.position.owner, Int(paid.position.unearned)))
     == at_sale.owners.map(owner => (owner.name, owner.options - owner.earned))
+
+  for vesting in at_sale.vestings {
+    if vesting.earned() == 0 { continue }
+    cents = Int(settlement.break_even(vesting.grant.exercise_price))
+    expect not at_sale.pays(vesting.grant, cents) and at_sale.pays(vesting.grant, cents + 1)
+  }
 }
 
 const fixed_cases = 500

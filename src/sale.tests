@@ -2,9 +2,13 @@ import ./entries { Entry }
 import ./fixtures { day, grant_and_round, grant_for, round_by, shares_for, two_grants }
 import ./history { History }
 
-fn paid(entries: List<Entry>, price: Money, date: Str = "2030-01-01") -> List<Usd> {
+fn settled(entries: List<Entry>, price: Money, date: Str = "2025-01-01") -> Settlement {
   sale = Sale { price, date: day(date) }
-  sale.settle(History(entries).company_on(sale.date)).payouts.map(payout => payout.total())
+  sale.settle(History(entries).company_on(sale.date))
+}
+
+fn paid(entries: List<Entry>, price: Money, date: Str = "2030-01-01") -> List<Usd> {
+  settled(entries, price, date).payouts.map(payout => payout.total())
 }
 
 // Once everything is earned, Ada has 60%, Cy 10%, Fund 20% and the reserve 10%.
@@ -110,6 +114,26 @@ test "if nobody has shares, the cheapest options are paid, however low the price
   expect paid(entries, 0) == [0, 0]
 }
 
+test "a grant breaks even at the same price, whatever the sale's is" {
+  price = Usd(each(0, 4_000_000, 9_900_000))
+  expect settled(two_grants(), price).break_even(1) == 900_000_00
+  expect settled(two_grants(), price).break_even(12) == 11_900_000_00
+  expect settled(grant_and_round(), price).break_even(3) == 4_100_000_00
+}
+
+test "the cent that investors lose by rounding can be what pays an option" {
+  entries: List<Entry> = [
+    shares_for("Ada", 1),
+    grant_for("Dana", 1, "2020-01-01", 1.005),
+    round_by("Fund", "2021-01-01", 0.02, 10_000),
+  ]
+
+  // Fund's million shares would be worth $1,005,000 at the exercise price.
+  expect settled(entries, 0).break_even(1.005) == 1_000_001_00
+  expect not settled(entries, 1_000_001).share_value.is_above(1.005)
+  expect settled(entries, 1_000_001.01).share_value.is_above(1.005)
+}
+
 test "the most options, at the highest cost, can be sold for the most money" {
   half = 1 << 62
   entries: List<Entry> = [shares_for("Ada", half), grant_for("Dana", half - 1, "2020-01-01", 0.02)]
@@ -135,4 +159,9 @@ test "any company can be sold for any price, without a panic" (entries: List<Ent
   past = History(entries) catch history.Impossible(_) { return }
   settlement = sale.settle(past.company_on(sale.date)) catch NobodyToPay(_) { return }
   expect settlement.payouts.sum(payout => payout.total()) == sale.price
+  for lot in settlement.totals().position.lots {
+    if lot.count == 0 { continue }
+    expect (sale.price.units > settlement.break_even(lot.exercise_price))
+      == settlement.share_value.is_above(lot.exercise_price)
+  }
 }
