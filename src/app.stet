@@ -15,6 +15,9 @@ pub table Screen | title: Str    | key: Char {
 // What the grid's cells show.
 pub type Unit = percent | shares | value
 
+// The owner is kept by name, since their row can move or go while their grants are open.
+pub data OpenGrants { owner: Text, selected: Size = 0 }
+
 pub data Version { history: Frozen<History>, sale: Sale?, sale_day: Day? = none }
 
 pub type App {
@@ -33,6 +36,8 @@ pub type App {
   pub selected_stage: Size,
   pub selected_entry: Size = 0,
   pub selected_payout: Size = 0,
+  // The sale shows these in place of its payouts.
+  pub open_grants: OpenGrants? = none,
   pub form: Form? = none,
   // What the last key did, or why it did nothing.
   pub notice: Text = "",
@@ -219,5 +224,6 @@ fn App.change(edit self, next: Version) {
 fn App.show(edit self, version: Version) {
   (@history, @sale, @sale_day) = (version.history, version.sale, version.sale_day)
   @has_unsaved_changes = true
+  if @sale is none { @open_grants = none }
   @selected_stage = min(@selected_stage, @history.stages.size - 1)
 }

@@ -231,3 +231,7 @@ pub fn percent_text(part: Int, whole: Int) -> Text {
   hundredths = (part * 20_000 + whole) / (2 * whole)
   if hundredths == 0 { "<0.01%" } else { "{hundredths / 100}.{(hundredths % 100).zero_pad(2)}%" }
 }
+
+pub fn cents_text(cents: Int) -> Text {
+  "${(cents / 100).with_commas()}.{(cents % 100).zero_pad(2)}"
+}

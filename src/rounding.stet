@@ -8,6 +8,11 @@ pub data ExactAmount { cents: i128, part: i128, whole: i128 } where cents >= 0 a
 
 pub spec fn ExactAmount.parts(self) -> Int { @cents * @whole + @part }
 
+// To the nearest cent, and up from a half.
+pub fn ExactAmount.rounded(self) -> Usd {
+  Usd.units(Int(if 2 * @part < @whole { @cents } else { @cents + 1 }))
+}
+
 // Rounds each amount down, and gives the odd cents to those that lost most, and then to the
 // earliest. `split_by_weights` does the same, but exact amounts are too large to be its weights.
 pub fn round_to_total(total: Money, exact: [ExactAmount]) -> List<Usd> {

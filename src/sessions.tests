@@ -99,6 +99,9 @@ test "an exercise price can be added to an earlier build's file, undone, and kep
       expect screen_of(program).contains(amount)
     }
 
+    press(program, "{down.repeat(4)}o")
+    expect screen_of(program).contains("above a sale price of $12,070,000.")
+    press(program, escape)
     press(program, "u")
     expect screen_of(program).contains("$27,027.03")
     press(program, "{charge_dana}q")

@@ -7,6 +7,11 @@ import ./rounding { ExactAmount }
 // Options with one exercise price. Shares are a lot whose price is zero.
 pub data Lot { count: Count, exercise_price: ExercisePrice = 0 }
 
+pub fn Lot.cost(self) -> ExactAmount {
+  ticks = i128(@count) * @exercise_price.units
+  ExactAmount { cents: ticks / ticks_per_cent, part: ticks % ticks_per_cent, whole: ticks_per_cent }
+}
+
 pub spec fn count_of(lots: [Lot]) -> Int { lots.sum(lot => lot.count) }
 
 // What one share receives. It's never rounded, so it's kept as the fraction `ticks / shares`.

@@ -38,7 +38,9 @@ fn screen_tabs(edit state: App) {
       ui.row(() => {
         is_open = screen == state.screen
         ui.label(" {screen.title} ", style: Style { reverse: is_open, bold: is_open })
-        if ui.is_pressed(:char(screen.key)) or ui.is_clicked() { state.screen = screen }
+        if ui.is_pressed(:char(screen.key)) or ui.is_clicked() {
+          (state.screen, state.open_grants) = (screen, none)
+        }
       })
     },
   )

@@ -105,7 +105,7 @@ test "a screen with rows to spare cuts nothing off, however long an owner's name
     size: (each(44, 52, 60, 68, 80, 120), 70),
   )
   rename_investor = "\r{down}{clear}{name}Two\r"
-  for keys in [rename_investor, "v", "v", "2", "p200m\r\r"] {
+  for keys in [rename_investor, "v", "v", "2", "p200m\r\r", "o"] {
     expect not user.press(keys).contains("…")
   }
 

@@ -1,11 +1,14 @@
 // What each owner would receive in a sale, and why the investors choose as they do.
+import time { Date }
 import extra/term_ui as ui
 import extra/tui { Style }
 import /src/amounts { counted, dollars, dollars_and_cents, nearest_tick, percent_of }
-import /src/app { App }
+import /src/app { App, OpenGrants }
+import /src/cap_table { CapTable }
 import /src/history { SharePrice }
 import /src/sale { Payout, Sale, Settlement }
 import /src/share_value { Lot, ShareValue }
+import ./grant_list
 import ./notes
 
 const least_name_width = 12
@@ -35,6 +38,9 @@ pub fn show(edit state: App) {
   outcome(edit state, current)
   if ui.is_pressed(:left, help: "a month earlier") { state.move_sale(-1) }
   if ui.is_pressed(:right, help: "a month later") { state.move_sale(1) }
+  if state.open_grants is not none and ui.is_pressed(:escape, help: "back") {
+    state.open_grants = none
+  }
 }
 
 fn outcome(edit state: App, current: Sale) {
@@ -44,11 +50,27 @@ fn outcome(edit state: App, current: Sale) {
     return ui.spacer()
   }
 
+  if edit state.open_grants is some(open) {
+    grant_list.show(edit open, company, settlement, current.date)
+  } else {
+    payouts_and_notes(edit state, company, settlement, current.date)
+    if ui.is_pressed(:char('o'), help: "grants") { open_grants(edit state, settlement.payouts) }
+  }
+}
+
+fn open_grants(edit state: App, payouts: [Payout]) {
+  match payouts.get(state.selected_payout) {
+    some(paid) => state.open_grants = OpenGrants { owner: paid.position.owner }
+    none => state.notice = "Select an owner to see their grants."
+  }
+}
+
+fn payouts_and_notes(edit state: App, company: CapTable, settlement: Settlement, date: Date) {
   totals = settlement.totals()
-  later = state.history.entries.count(entry => entry.is_after(current.date))
+  later = state.history.entries.count(entry => entry.is_after(date))
   var unpaid = 0
   for _, holding in company.holdings {
-    unpaid += holding.unpaid_options(current.date, settlement.share_value)
+    unpaid += holding.unpaid_options(date, settlement.share_value)
   }
 
   ui.with_size((width, height) => {

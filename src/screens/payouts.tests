@@ -3,7 +3,7 @@ import /src/driver { Driver, clear, dollars_after, left, right }
 import /src/entries { Entry }
 import /src/example
 import /src/fixtures { grant_and_round, grant_for, round_by, shares_for, two_grants }
-import /src/model { Company, Proceeds, live, percent_text }
+import /src/model { Company, Proceeds, cents_text, live, percent_text }
 
 test "typing a price and a date shows the payouts" {
   var user = Driver(example.all_entries())
@@ -118,8 +118,6 @@ test "a short screen shows payouts, and says if entries are left out" {
   expect screen.contains("Ada 4,000,000 - $40,000,000.00")
   expect screen.contains("This leaves out 3 entries")
 }
-
-fn cents_text(cents: Int) -> Text { "${(cents / 100).with_commas()}.{(cents % 100).zero_pad(2)}" }
 
 // The cells for the owners from `first` up to `end`, added together.
 fn model_cells(company: Company, proceeds: Proceeds, price: Int, first: Size, end: Size) -> Text {
