@@ -4,7 +4,7 @@ import unicode
 import ./amounts { Count, Money, ticks_per_cent }
 import ./entries { Entry, Grant, Round, Shares }
 import ./pricing { NewShares, Refusal, add_counts }
-import ./share_value { ShareValue }
+import ./share_value { Lot, ShareValue }
 
 // All that one owner has. `preferred` is the shares that were bought in rounds, for `invested`.
 pub data Holding {
@@ -35,6 +35,12 @@ pub fn Holding.stake(self) -> Int {
   claim result == exact_stake(self)
 
   @common + @options() + @preferred
+}
+
+// The whole stake, with each grant's options at their exercise price.
+pub fn Holding.lots(self) -> List<Lot> {
+  [Lot { count: @common + @preferred }]
+    + @grants.map(grant => Lot { count: grant.options, exercise_price: grant.exercise_price })
 }
 
 pub spec fn exact_stake(holding: Holding) -> Int {

@@ -164,13 +164,15 @@ fn describe_cell(past: History, at: Size, row: Row) -> Text {
   }
 
   text += "{stake}, "
-  text += if row is :owner(key, _) and company.holdings.get(key) is some(holding) {
-    describe_holding(holding)
-  } else {
-    counted(count, "share")
+  holding = if row is :owner(key, _) { company.holdings.get(key) } else { none }
+  text += if holding is some(held) { describe_holding(held) } else { counted(count, "share") }
+
+  price = past.share_price(at) else return text + "."
+  text += ", worth {price.value_of(count)} on paper"
+  if holding is some(held) and held.grants.any(grant => grant.exercise_price > 0) {
+    text += ", and {price.net_value_of(held.lots())} after exercise costs"
   }
 
-  if past.share_price(at) is some(price) { text += ", worth {price.value_of(count)} on paper" }
   text + "."
 }
 

@@ -1,8 +1,8 @@
-import /src/amounts { PositiveMoney }
+import /src/amounts { PositiveMoney, Usd }
 import /src/cases { random_case }
 import /src/driver { Driver, down, left, right }
 import /src/example
-import /src/fixtures { grant_for, round_by, shares_for }
+import /src/fixtures { grant_and_round, grant_for, round_by, shares_for }
 import /src/model { Company, live, percent_text }
 
 test "the grid has each stake after each round, as a percentage, shares or a value" {
@@ -39,6 +39,35 @@ test "a holding of several kinds is given in parts" {
     round_by("Ada", "2025-01-01", 8, 2),
   ])
   expect user.press("").contains("700 shares and 100 options and 200 investor shares, worth $10")
+}
+
+test "an owner with an exercise price is also given their worth after its cost" {
+  var user = Driver(grant_and_round())
+  expect user.press("").contains("worth $7,000,000 on paper.")
+  expect user.press(down).contains("worth $1,000,000 on paper, and $700,000 after exercise costs.")
+  expect user.press("vv").contains("Dana - $1,000,000")
+  expect user.press(left).contains("Dana: 12.50%, 100,000 options. Start:")
+}
+
+test "that worth counts shares and unearned options, and no grant below zero" {
+  var user = Driver([
+    shares_for("Ada", 600),
+    grant_for("Ada", 100, "2024-12-01", exercise_price: 2.995),
+    grant_for("Ada", 100, "2024-12-01", exercise_price: 50),
+    round_by("Ada", "2025-01-01", 8000, 2000),
+  ])
+  expect user.press("").contains("worth $10,000 on paper, and $8,701 after exercise costs.")
+}
+
+test "the most options can be valued at the highest price" {
+  most = Usd.units(Int.max_value())
+  var user = Driver([
+    shares_for("Ada", 1),
+    round_by("Ada", "2025-01-01", most, most),
+    grant_for("Ada", Int.max_value() - 2, "2026-01-01", exercise_price: 0.01),
+  ])
+  expect user.press(right)
+    .contains("and $850,705,917,302,346,158,381,735,357,473,777,254 after exercise")
 }
 
 test "a tiny share price is never shown as nothing" {
