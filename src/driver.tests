@@ -1,5 +1,6 @@
 // Runs the whole view with no terminal.
 import extra/term_ui as ui
+import extra/tui
 import ./app { App, Version }
 import ./entries { Entry }
 import ./fixtures { day }
@@ -25,12 +26,15 @@ pub fn Driver.new(entries: List<Entry>, size: (Int, Int) = (80, 24)) -> Driver {
 
 pub fn Driver.entries(self) -> List<Entry> { @state.history.entries }
 
-// Types the keys, and returns the screen as one line, with a single space between its words.
-pub fn Driver.press(edit self, keys: Str) -> Text {
+pub fn Driver.frame_after(edit self, keys: Str) -> tui.Frame {
   @session.send_keys(keys)
   edit state = @state
-  frame = @session.render((edit provider) => with ui.View = edit provider { view.show(edit state) })
-  frame.text().words().list().join(" ")
+  @session.render((edit provider) => with ui.View = edit provider { view.show(edit state) })
+}
+
+// Types the keys, and returns the screen as one line, with a single space between its words.
+pub fn Driver.press(edit self, keys: Str) -> Text {
+  @frame_after(keys).text().words().list().join(" ")
 }
 
 // Reads the whole dollars that follow these words, up to the end of their sentence.

@@ -7,6 +7,7 @@ import /src/app { App, Unit }
 import /src/cap_table { CapTable, Holding }
 import /src/history { ClosedRound, History, SharePrice, Stage }
 import ./notes
+import ./totaled_table
 
 const least_name_width = 5
 const most_name_width = 20
@@ -75,7 +76,7 @@ fn grid(edit state: App, rows: [Row], width: Size) {
     })
   }
 
-  state.selected_owner = ui.table_list(
+  state.selected_owner = totaled_table.show(
     "grid",
     columns,
     rows.size,

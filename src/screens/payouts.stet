@@ -10,6 +10,7 @@ import /src/sale { Payout, Sale, Settlement }
 import /src/share_value { Lot, ShareValue }
 import ./grant_list
 import ./notes
+import ./totaled_table
 
 const least_name_width = 12
 const widest_table = 100
@@ -112,7 +113,7 @@ fn payout_table(payouts: [Payout], totals: Payout, selected: Size, room: Size) -
     }
   })
 
-  ui.table_list(
+  totaled_table.show(
     "payouts",
     columns,
     payouts.size + 1,
