@@ -1,6 +1,6 @@
 #!/usr/bin/env python3
-"""Opens a table of 10,000 grants and 25 rounds, visits each screen, and kills the program once it
-has saved a change."""
+"""Opens a table of 25 rounds, 10,000 grants to hires and as many to the founder, visits each screen,
+and kills the program once it has saved a change."""
 import fcntl
 import json
 import os
@@ -20,7 +20,8 @@ def large_table():
     entries = [{"shares": {"owner": "Ada", "count": 100_000_000}}]
     for n in range(GRANTS):
         schedule = {"start": f"{2000 + n % ROUNDS}-06-01", "months": 48, "cliff_months": 12}
-        entries.append({"grant": {"owner": f"Hire {n}", "options": 1000, "schedule": schedule}})
+        grant = {"options": 1000, "schedule": schedule, "exercise_price": n / 1000}
+        entries += [{"grant": {"owner": owner, **grant}} for owner in ("Ada", f"Hire {n}")]
     for n in range(ROUNDS):
         terms = {"valuation": 10_000_000 * (n + 1), "investment": 1_000_000, "reserve": 10}
         date = f"{2000 + n}-01-01"
@@ -58,7 +59,8 @@ try:
     press(terminal, b"", lambda output: b"R24" in output)
     press(terminal, b"2", lambda output: b"cliff" in output)
     press(terminal, b"p1b\r2024-12-31\r", lambda output: b"Unearned" in output)
-    press(terminal, b"sZed\r7\r", lambda _: len(saved_table()["entries"]) == GRANTS + ROUNDS + 2)
+    press(terminal, b"o", lambda output: b"Receives" in output)
+    press(terminal, b"sZed\r7\r", lambda _: len(saved_table()["entries"]) == 2 * GRANTS + ROUNDS + 2)
 finally:
     program.kill()
     program.wait()

@@ -1,3 +1,4 @@
+import /src/amounts { Usd }
 import /src/cases { random_case }
 import /src/driver { Driver, clear, dollars_after, left, right }
 import /src/entries { Entry }
@@ -71,6 +72,18 @@ test "the share value is what's left after a refund, and Shares counts unpaid op
   screen = sold(grant_and_round(), "4m")
   expect screen.contains("their money back ($2,000,000), not their 21.50% ($860,000).")
   expect screen.contains("share value is $2.8571.") and screen.contains("Dana 100,000 - - $0.00")
+}
+
+test "the longest explanation is whole at 80 by 24" {
+  half = Usd.units(1 << 62)
+  entries: List<Entry> = [
+    shares_for("Ada", 1 << 60),
+    grant_for("Dana", 1 << 60, "2023-01-01", 0.07),
+    round_by("Fund", "2024-01-01", half, half, reserve: 10),
+    grant_for("Eli", 1, "2026-01-01"),
+  ]
+  screen = sold(entries, each("40000000000000000.01", "92233720368547758.07"))
+  expect screen.contains("ungranted options.") and not screen.contains("…")
 }
 
 test "the arrows move the sale across a cliff" {
