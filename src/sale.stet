@@ -1,4 +1,6 @@
 // Who gets what when the company is sold.
+part proofs/sale
+
 import time { Date }
 import ./amounts { Count, ExercisePrice, Money, Usd, ticks_per_cent }
 import ./cap_table { CapTable, Holding, exact_stake }
@@ -87,8 +89,9 @@ pub type Settlement {
     is_paid_at(paid.for_common, @share_value, paid.position.lots)
   }
   claim every paid in @payouts { count_of(paid.position.lots) == paid.position.common }
+  claim every paid in @payouts { paid.position.common > 0 or paid.for_common == 0 }
 
-spec fn all_lots(payouts: [Payout]) -> [Lot] { lots_of(payouts.map(paid => paid.position)) }
+spec fn all_lots(payouts: [Payout]) -> [Lot] { payouts.flat_map(paid => paid.position.lots) }
 
 spec fn lots_of(positions: [Position]) -> [Lot] { positions.flat_map(position => position.lots) }
 
@@ -180,6 +183,8 @@ pub fn Sale.settle(self, company: CapTable) -> Settlement {
   positions = holdings.map(holding => position_on(holding, @date))
   prove positions.sum(position => position.common + position.preferred)
     <= holdings.sum(holding => exact_stake(holding))
+  prove positions.sum(position => position.invested.units)
+    == holdings.sum(holding => holding.invested.units)
   distribute(@price, positions)
 }
 
@@ -237,19 +242,17 @@ fn distribute(price: Money, positions: [Position]) -> Settlement {
   invested = positions.map(position => position.invested.units)
   prove 0 <= common.sum() and 0 <= preferred.sum()
   prove common.sum() + preferred.sum() <= Int.max_value()
-  proof sum_fits(common)
   proof sum_fits(preferred)
   proof sum_fits(invested)
-  if common.sum() + preferred.sum() == 0 { fail NobodyToPay {} }
+  investors = Lot { count: preferred.sum() }
+  money_back: Money = min(price, Usd.units(invested.sum()))
+  if investors.count == 0 and common.all(count => count == 0) { fail NobodyToPay {} }
 
   lots = positions.flat_map(position => position.lots)
-  investors = Lot { count: preferred.sum() }
-  converted_value = ShareValue.paying_out(price, lots + [investors])
-  choice = Choice {
-    money_back: min(price, Usd.units(invested.sum())),
-    percentage: Usd.units(Int(converted_value.paid_for([investors]).cents)),
-  }
-
+  proof count_by_owner(positions)
+  prove count_of(lots) == common.sum()
+  (converted_value, percentage) = convert(price, lots, investors)
+  choice = Choice { money_back, percentage }
   to_refund: Money = if choice.takes_percentage() { 0 } else { choice.money_back }
   to_preferred: Money = if choice.takes_percentage() { choice.percentage } else { 0 }
 
@@ -274,10 +277,29 @@ fn distribute(price: Money, positions: [Position]) -> Settlement {
   prove payouts.sum(paid => paid.for_preferred.units) == to_preferred.units
   prove payouts.sum(paid => paid.for_common.units)
     == price.units - to_refund.units - to_preferred.units
+  proof same_lots(payouts, positions)
+  prove identical(all_lots(payouts), lots)
   prove all_common(payouts) == common.sum()
   prove all_preferred(payouts) == preferred.sum()
   prove all_invested(payouts) == invested.sum()
   Settlement { price, choice, converted_value, share_value, payouts }
+}
+
+// Returns the share value if the investors' shares are counted as common, and what those receive.
+fn convert(price: Money, lots: [Lot], investors: Lot) -> (ShareValue, Money) {
+  proved require investors.exercise_price == 0
+  proved require 0 < count_of(lots) + investors.count <= Int.max_value()
+
+  claim never panics
+  claim result.0.divides(price.units, lots + [investors])
+  claim result.1.units == investors.count * result.0.ticks / result.0.cent()
+  claim result.1 <= price
+  claim if count_of(lots) == 0 { result.1 == price }
+  claim if investors.count == 0 { result.1 == 0 }
+
+  value = ShareValue.paying_out(price, lots + [investors])
+  proof percentage_is_within_price(value, price.units, lots, investors)
+  (value, Usd.units(Int(value.paid_for([investors]).cents)))
 }
 
 // No running total overflows on the way to a sum that fits.
@@ -318,7 +340,8 @@ spec fn is_paid_at(part: Usd, value: ShareValue, lots: [Lot]) -> Bool {
 }
 
 fn divide_at(value: ShareValue, amount: Money, positions: [Position]) -> List<Usd> {
-  proved require value.divides(amount.units, lots_of(positions))
+  proved require value.divides(amount.units, lots_of(positions)) and value.is_possible()
+  proved require every position in positions { count_of(position.lots) == position.common }
 
   claim never panics
   claim result.size == positions.size
@@ -327,7 +350,11 @@ fn divide_at(value: ShareValue, amount: Money, positions: [Position]) -> List<Us
     result[i] >= 0 and is_paid_at(result[i], value, position.lots)
   }
 
+  claim every i, position in positions { position.common > 0 or result[i] == 0 }
+
   exact = positions.map(position => value.paid_for(position.lots))
+  proof owed_by_owner(value, positions)
+  prove exact.sum(part => part.parts()) == positions.sum(position => value.owed_to(position.lots))
   proof odd_cents_are_few(amount.units, exact, value.cent())
   round_to_total(amount, exact)
 }

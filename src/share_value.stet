@@ -20,6 +20,9 @@ pub data ShareValue { ticks: i128, shares: PositiveCount } where ticks >= 0
 // What the lots receive in ticks, times `shares`.
 pub spec fn ShareValue.owed_to(self, lots: [Lot]) -> Int {
   claim result >= 0
+  claim if count_of(lots) == 0 { result == 0 } by {
+    prove every lot in lots { lot.count == 0 }
+  }
 
   lots.sum(lot => lot.count * max(@ticks - lot.exercise_price.units * @shares, 0))
 }
@@ -40,7 +43,7 @@ pub fn ShareValue.paying_out(amount: Money, lots: [Lot]) -> ShareValue {
 
   claim never panics
   claim result.divides(amount.units, lots)
-  claim result.whole_ticks() <= most_ticks
+  claim result.is_possible()
 
   if amount == 0 { return ShareValue { ticks: 0, shares: 1 } }
   ShareValue.highest_within(i128(amount.units) * ticks_per_cent, lots)
@@ -79,11 +82,13 @@ pub fn ShareValue.highest_within(ticks: i128, lots: [Lot]) -> ShareValue {
 }
 
 // No share is worth more than the largest price and the largest exercise price together.
-const most_ticks = i128(Int.max_value()) * (ticks_per_cent + 1)
+pub fn ShareValue.is_possible(self) -> Bool {
+  @whole_ticks() <= i128(Int.max_value()) * (ticks_per_cent + 1)
+}
 
 // What the lots receive after their exercise costs. None of them makes a loss.
 pub fn ShareValue.paid_for(self, lots: [Lot]) -> ExactAmount {
-  require lots.sum(lot => lot.count) <= Int.max_value(), @whole_ticks() <= most_ticks
+  require lots.sum(lot => lot.count) <= Int.max_value(), @is_possible()
 
   claim never panics
   claim result.parts() == @owed_to(lots) and result.whole == @cent()

@@ -22,5 +22,5 @@ test "with no shares, the value starts from the lowest exercise price, unless no
 test "the dearest option can be paid the most money" {
   most = Int.max_value()
   expect ShareValue.paying_out(Usd.units(most), [lot(1, FineUsd.units(most))])
-    == ShareValue { ticks: most_ticks, shares: 1 }
+    == ShareValue { ticks: i128(most) * 101, shares: 1 }
 }
