@@ -1,5 +1,5 @@
 // Who gets what when the company is sold.
-part proofs/sale
+part sale_rules, proofs/sale
 
 import time { Date }
 import ./amounts { Count, ExercisePrice, Money, Usd, ticks_per_cent }

@@ -39,3 +39,67 @@ proof fn same_lots(payouts: [Payout], positions: [Position]) {
     same_lots(payouts[..payouts.size - 1], positions[..payouts.size - 1])
   }
 }
+
+proof fn all_lots_are_the_owners(payouts: [Payout]) {
+  require every paid in payouts { count_of(paid.position.lots) == paid.position.common }
+
+  claim count_of(all_lots(payouts)) == all_common(payouts)
+  claim if payouts.all(paid => is_free(paid.position.lots)) { is_free(all_lots(payouts)) }
+
+  if not payouts.is_empty() { all_lots_are_the_owners(payouts[..payouts.size - 1]) }
+}
+
+proof fn only_exercised_lots_are_owed(value: ShareValue, lots: [Lot]) {
+  spec exercised = lots.filter(lot => value.is_above(lot.exercise_price))
+
+  claim value.owed_to(lots) == count_of(exercised) * value.ticks - cost_of(exercised) * value.shares
+
+  if not lots.is_empty() { only_exercised_lots_are_owed(value, lots[..lots.size - 1]) }
+}
+
+proof fn each_lot_adds(value: ShareValue, lots: [Lot], lot: Lot) {
+  require lots.has(lot)
+
+  claim value.owed_to(lots) >= lot.count * (value.ticks - lot.exercise_price.units * value.shares)
+
+  if lots[lots.size - 1] != lot { each_lot_adds(value, lots[..lots.size - 1], lot) }
+}
+
+proof fn free_lots_are_owed_alike(value: ShareValue, lots: [Lot]) {
+  require is_free(lots)
+
+  claim value.owed_to(lots) == count_of(lots) * value.ticks
+
+  if not lots.is_empty() { free_lots_are_owed_alike(value, lots[..lots.size - 1]) }
+}
+
+proof fn same_floor(value: ShareValue, amount: Int, weight: Int, whole: Int) {
+  require whole > 0, weight >= 0, whole * value.ticks == amount * value.cent()
+
+  claim weight * value.ticks / value.cent() == amount * weight / whole
+
+  cents = weight * value.ticks / value.cent()
+  same_order(value, cents, amount, weight, whole)
+  same_order(value, cents + 1, amount, weight, whole)
+}
+
+proof fn same_proportion(value: ShareValue, part: Usd, amount: Int, weight: Int, whole: Int) {
+  require whole > 0, weight > 0, whole * value.ticks == amount * value.cent()
+  require (part.units - 1) * value.cent() < weight * value.ticks < (part.units + 1) * value.cent()
+
+  claim is_in_proportion(part, amount, weight, whole)
+
+  same_order(value, part.units - 1, amount, weight, whole)
+  same_order(value, part.units + 1, amount, weight, whole)
+}
+
+// If a share is worth `amount / whole` cents, either fraction gives the same comparison.
+proof fn same_order(value: ShareValue, cents: Int, amount: Int, weight: Int, whole: Int) {
+  require whole > 0, whole * value.ticks == amount * value.cent()
+
+  claim (cents * value.cent() < weight * value.ticks) == (cents * whole < amount * weight)
+  claim (cents * value.cent() > weight * value.ticks) == (cents * whole > amount * weight)
+
+  prove (cents * value.cent() - weight * value.ticks) * whole
+    == (cents * whole - amount * weight) * value.cent()
+}
