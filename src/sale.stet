@@ -5,7 +5,7 @@ import time { Date }
 import ./amounts { Count, ExercisePrice, Money, Usd, ticks_per_cent }
 import ./cap_table { CapTable, Holding, exact_stake }
 import ./rounding { odd_cents_are_few, round_to_total }
-import ./share_value { Lot, ShareValue, count_of }
+import ./share_value { Lot, ShareValue, count_of, higher_value_pays_more }
 
 pub data Sale { price: Money, date: Date }
 
@@ -131,19 +131,16 @@ pub fn Settlement.totals(self) -> Payout {
 }
 
 // Returns the sale price, in cents, above which earned options with that exercise price receive
-// something. It may be more than a Money can hold.
-pub fn Settlement.break_even(self, exercise_price: ExercisePrice) -> i128 {
-  require @payouts.any(
-    paid => paid.position.lots.any(lot => lot.count > 0 and lot.exercise_price == exercise_price)
-  )
-
-  held = @totals().position
+// something. It may be more than a Money can hold. `self` is the total of everyone's positions.
+pub fn Position.break_even(self, exercise_price: ExercisePrice) -> i128 {
+  require @lots.sum(lot => lot.count) == @common
+  require @lots.any(lot => lot.count > 0 and lot.exercise_price == exercise_price)
 
   // These are the most whole cents that can be left without the share value passing that price.
-  rest = ShareValue { ticks: exercise_price.units, shares: 1 }.paid_for(held.lots).cents
-  converted_value = ShareValue.highest_within(rest * ticks_per_cent, held.lots)
-  percentage = converted_value.paid_for([Lot { count: held.preferred }]).cents
-  rest + max(percentage, i128(held.invested.units))
+  rest = ShareValue.of_price(exercise_price).paid_for(@lots).cents
+  converted_value = ShareValue.highest_within(rest * ticks_per_cent, @lots)
+  percentage = converted_value.paid_for([Lot { count: @preferred }]).cents
+  rest + max(percentage, i128(@invested.units))
 }
 
 // Nobody has a share or an earned option.

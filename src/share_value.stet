@@ -36,6 +36,17 @@ pub spec fn ShareValue.divides(self, cents: Int, lots: [Lot]) -> Bool {
   @owed_to(lots) == cents * @cent() and if cents == 0 { @ticks == 0 }
 }
 
+pub fn ShareValue.of_price(price: ExercisePrice) -> ShareValue {
+  ShareValue { ticks: price.units, shares: 1 }
+}
+
+// Whether any rise in the value would pay the lots more.
+pub spec fn ShareValue.reaches(self, lots: [Lot]) -> Bool {
+  any lot in lots {
+    lot.count > 0 and lot.exercise_price.units * @shares <= @ticks
+  }
+}
+
 // Returns the lowest value at which the lots receive all of the amount.
 pub fn ShareValue.paying_out(amount: Money, lots: [Lot]) -> ShareValue {
   proved require count_of(lots) <= Int.max_value()
@@ -56,7 +67,7 @@ pub fn ShareValue.highest_within(ticks: i128, lots: [Lot]) -> ShareValue {
 
   claim never panics
   claim terminates
-  claim result.owed_to(lots) == ticks * result.shares
+  claim result.owed_to(lots) == ticks * result.shares and result.reaches(lots)
   claim result.ticks <= (ticks + Int.max_value()) * result.shares
 
   // Suppose that every option is exercised, and what it costs is divided too. Then leave out those
@@ -73,6 +84,7 @@ pub fn ShareValue.highest_within(ticks: i128, lots: [Lot]) -> ShareValue {
     value = ShareValue { ticks: ticks + cost, shares: count }
     if value.whole_ticks() == limit {
       proof owed_is_value_less_cost(value, lots, limit)
+      prove any lot in lots { lot.count > 0 and lot.exercise_price.units <= limit }
       return value
     }
 
@@ -144,5 +156,5 @@ pub proof fn no_lower_value_pays_out(
 
   claim lower.owed_to(lots) < cents * lower.cent()
 
-  lower_value_pays_less(value, lower, lots)
+  higher_value_pays_more(lower, value, lots)
 }

@@ -103,3 +103,56 @@ proof fn same_order(value: ShareValue, cents: Int, amount: Int, weight: Int, who
   prove (cents * value.cent() - weight * value.ticks) * whole
     == (cents * whole - amount * weight) * value.cent()
 }
+
+proof fn owed_is_at_most_the_value(value: ShareValue, lots: [Lot]) {
+  claim value.owed_to(lots) <= count_of(lots) * value.ticks
+
+  if not lots.is_empty() { owed_is_at_most_the_value(value, lots[..lots.size - 1]) }
+}
+
+// `left` cents are divided, and `rest` is the whole cents that the lots would receive at `price`.
+proof fn passes_price_above_rest(
+  value: ShareValue,
+  price: ExercisePrice,
+  lots: [Lot],
+  left: Int,
+  rest: Int,
+) {
+  require value.divides(left, lots), ShareValue.of_price(price).reaches(lots)
+  require rest * 100 <= ShareValue.of_price(price).owed_to(lots) < (rest + 1) * 100
+
+  claim value.is_above(price) == (left > rest)
+
+  higher_value_pays_more(ShareValue.of_price(price), value, lots)
+}
+
+// The investors' percentage leaves more than `rest` at just the prices above the one for `turning`.
+proof fn percentage_leaves_more_above(
+  value: ShareValue,
+  turning: ShareValue,
+  lots: [Lot],
+  investors: Lot,
+  price: Int,
+  rest: Int,
+) {
+  require investors.exercise_price == 0, value.divides(price, lots + [investors])
+  require turning.owed_to(lots) == rest * turning.cent(), turning.reaches(lots)
+
+  claim (price - investors.count * value.ticks / value.cent() > rest)
+    == (price > rest + investors.count * turning.ticks / turning.cent())
+
+  higher_value_pays_more(turning, value, lots)
+  count = investors.count
+  prove value.owed_to(lots) + count * value.ticks == price * value.cent()
+  if value.ticks * turning.shares > turning.ticks * value.shares {
+    prove value.owed_to(lots) > rest * value.cent()
+    prove count * value.ticks < (price - rest) * value.cent()
+    prove count * turning.ticks * value.shares <= count * value.ticks * turning.shares
+    prove count * turning.ticks < (price - rest) * turning.cent()
+  } else {
+    prove value.owed_to(lots) <= rest * value.cent()
+    prove count * value.ticks >= (price - rest) * value.cent()
+    prove count * turning.ticks * value.shares >= count * value.ticks * turning.shares
+    prove count * turning.ticks >= (price - rest) * turning.cent()
+  }
+}

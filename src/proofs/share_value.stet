@@ -34,20 +34,28 @@ proof fn dearer_lots_cost_more(lots: [Lot], low: Int, high: Int) {
   if not lots.is_empty() { dearer_lots_cost_more(lots[..lots.size - 1], low, high) }
 }
 
-proof fn lower_value_pays_less(value: ShareValue, lower: ShareValue, lots: [Lot]) {
-  require lower.ticks * value.shares < value.ticks * lower.shares
+// A higher value never pays less, and it pays more once the lots are reached.
+pub proof fn higher_value_pays_more(base: ShareValue, other: ShareValue, lots: [Lot]) {
+  spec rise = other.ticks * base.shares - base.ticks * other.shares
+  spec gain = other.owed_to(lots) * base.shares - base.owed_to(lots) * other.shares
 
-  claim lower.owed_to(lots) == 0
-    or lower.owed_to(lots) * value.shares < value.owed_to(lots) * lower.shares
+  claim if rise <= 0 { gain <= 0 } else { gain >= 0 }
+  claim if rise > 0 and base.reaches(lots) { gain > 0 }
+  claim base.reaches(lots) or base.owed_to(lots) == 0
 
   last = lots.last() else return
-  lower_value_pays_less(value, lower, lots[..lots.size - 1])
+  earlier = lots[..lots.size - 1]
+  higher_value_pays_more(base, other, earlier)
   price = last.exercise_price.units
-  less = max(lower.ticks - price * lower.shares, 0)
-  more = max(value.ticks - price * value.shares, 0)
-  prove less == 0 or less * value.shares < more * lower.shares
-  prove last.count * less == 0
-    or last.count * less * value.shares < last.count * more * lower.shares
-  prove lower.owed_to(lots) == lower.owed_to(lots[..lots.size - 1]) + last.count * less
-  prove value.owed_to(lots) == value.owed_to(lots[..lots.size - 1]) + last.count * more
+  at_base = max(base.ticks - price * base.shares, 0)
+  at_other = max(other.ticks - price * other.shares, 0)
+  step = at_other * base.shares - at_base * other.shares
+  prove if rise <= 0 { step <= 0 } else { step >= 0 }
+  prove if rise > 0 and price * base.shares <= base.ticks { step > 0 }
+  prove base.owed_to(lots) == base.owed_to(earlier) + last.count * at_base
+  prove other.owed_to(lots) == other.owed_to(earlier) + last.count * at_other
+  prove gain
+    == other.owed_to(earlier) * base.shares
+      - base.owed_to(earlier) * other.shares
+      + last.count * step
 }

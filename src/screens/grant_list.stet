@@ -6,9 +6,9 @@ import extra/tui { Style }
 import /src/amounts { counted, dollars_and_cents, fine_dollars, nearest_dollar }
 import /src/app { OpenGrants }
 import /src/cap_table { CapTable }
-import /src/entries { Grant }
 import /src/rounding { ExactAmount }
-import /src/sale { Settlement }
+import /src/sale { Position, Settlement }
+import /src/share_value { Lot, ShareValue }
 
 // The amounts can be too wide to share a line, so they're in sentences, which wrap.
 const columns = [
@@ -21,10 +21,12 @@ pub fn show(edit open: OpenGrants, company: CapTable, settlement: Settlement, da
   grants = holding.grants
   if grants.is_empty() { return no_grants(open.owner) }
 
+  total = settlement.totals().position
   ui.text("{open.owner}'s grants", style: Style { bold: true })
   open.selected = ui.table_list("grants", columns, grants.size, open.selected, (row, column) => {
     grant = grants[row]
-    ui.text(if column == 0 { "{grant.schedule.start}" } else { describe(grant, settlement, date) })
+    if column == 0 { return ui.text("{grant.schedule.start}") }
+    ui.text(describe(grant.earned_lot(date), settlement.share_value, total))
   })
 }
 
@@ -33,14 +35,13 @@ fn no_grants(owner: Str) {
   ui.spacer()
 }
 
-fn describe(grant: Grant, settlement: Settlement, date: Date) -> Text {
-  earned = grant.earned_lot(date)
-  text = "{counted(earned.count, "earned option")}, exercise price {fine_dollars(grant.exercise_price)}\n"
+fn describe(earned: Lot, value: ShareValue, total: Position) -> Text {
+  price = earned.exercise_price
+  text = "{counted(earned.count, "earned option")}, exercise price {fine_dollars(price)}\n"
     + "Costs {nearest_cent(earned.cost())} to exercise, and receives "
-    + "{nearest_cent(settlement.share_value.paid_for([earned]))} after that."
+    + "{nearest_cent(value.paid_for([earned]))} after that."
   if earned.count == 0 { return text }
-  break_even = nearest_dollar(settlement.break_even(grant.exercise_price))
-  "{text}\nReceives something above a sale price of {break_even}."
+  "{text}\nReceives something above a sale price of {nearest_dollar(total.break_even(price))}."
 }
 
 fn nearest_cent(amount: ExactAmount) -> Text { dollars_and_cents(amount.rounded()) }
