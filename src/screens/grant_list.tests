@@ -18,6 +18,7 @@ test "o shows each of the selected owner's grants, and Esc goes back" {
       + "Costs $1,200,000.00 to exercise, and receives $0.00 after that. "
       + "Receives something above a sale price of $11,900,000."
   )
+  expect user.frame_after("").text().contains("escape back")
   expect user.press(escape) == payouts
 }
 

@@ -26,7 +26,10 @@ table Column  | title: Str {
 }
 
 pub fn show(edit state: App) {
-  if ui.is_pressed(:enter, help: "set price and date") { state.edit_sale() }
+  if state.open_grants is none and ui.is_pressed(:enter, help: "set price and date") {
+    state.edit_sale()
+  }
+
   current = state.sale else return ui.column(height: :fill, padding: (2, 1), () => {
     ui.text("Press Enter to type a sale price and date.")
   })
