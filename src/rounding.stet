@@ -32,25 +32,17 @@ pub fn round_to_total(total: Money, exact: [ExactAmount]) -> List<Usd> {
     invariant rounded.sum(part => part.units) + odd_cents == total.units
     invariant exact[..at].sum(part => part.cents) + odd_cents == total.units
 
-    prove exact[..at + 1].sum(part => part.cents) <= exact.sum(part => part.cents)
     rounded.push(Usd.units(Int(amount.cents)))
     odd_cents -= Int(amount.cents)
   }
 
   neediest = by_loss(exact)
   for place in 0..odd_cents {
-    invariant rounded.size == exact.size
     invariant rounded.sum(part => part.units) + odd_cents - place == total.units
     invariant every later in place..exact.size {
       rounded[neediest[later]].units == exact[neediest[later]].cents
     }
 
-    invariant every i, amount in exact {
-      rounded[i].units == amount.cents or (rounded[i].units == amount.cents + 1 and amount.part > 0)
-    }
-
-    prove every part in rounded { part.units >= 0 }
-    prove rounded[neediest[place]].units <= rounded.sum(part => part.units)
     rounded[neediest[place]] += 0.01
   }
 
@@ -70,7 +62,6 @@ fn by_loss(exact: [ExactAmount]) -> List<Int> {
   var indexes = List.filled_by(exact.size, at => Int(at))
   prove indexes.count(at => has_part(exact, at)) == exact.count(amount => amount.part > 0)
   indexes.sort_by(at => -exact[at].part)
-  prove indexes.count(at => has_part(exact, at)) == exact.count(amount => amount.part > 0)
   proof parts_come_first(exact, indexes)
   indexes
 }

@@ -73,18 +73,17 @@ pub fn ShareValue.highest_within(ticks: i128, lots: [Lot]) -> ShareValue {
   // Suppose that every option is exercised, and what it costs is divided too. Then leave out those
   // that would make a loss, which lowers the value, until none does.
   var limit = i128.max_value()
-  prove count_up_to(lots, limit) == count_of(lots)
   loop {
     invariant limit >= 0 and count_up_to(lots, limit) > 0
+
+    // The next value is never above the limit, so no option that was left out comes back.
     invariant ticks + cost_up_to(lots, limit) < (limit + 1) * count_up_to(lots, limit)
     decreases limit
 
     (count, cost) = exercise_up_to(lots, limit)
-    prove count >= 1
     value = ShareValue { ticks: ticks + cost, shares: count }
     if value.whole_ticks() == limit {
       proof owed_is_value_less_cost(value, lots, limit)
-      prove any lot in lots { lot.count > 0 and lot.exercise_price.units <= limit }
       return value
     }
 
@@ -132,10 +131,8 @@ fn exercise_up_to(lots: [Lot], limit: i128) -> (Count, i128) {
 
   var count: Count = 0, cost: i128 = 0
   for at, lot in lots {
-    invariant count == count_up_to(lots[..at], limit) and cost == cost_up_to(lots[..at], limit)
     invariant count <= count_of(lots[..at]) and 0 <= cost <= count * Int.max_value()
 
-    prove count_of(lots[..at + 1]) <= count_of(lots)
     if lot.exercise_price.units > limit { continue }
     count += lot.count
     cost += i128(lot.count) * lot.exercise_price.units

@@ -21,13 +21,6 @@ proof fn percentage_is_within_price(value: ShareValue, price: Int, lots: [Lot], 
   claim value.owed_to([investors]) == investors.count * value.ticks
   claim 0 <= investors.count * value.ticks / value.cent() <= price
   claim if count_of(lots) == 0 { investors.count * value.ticks / value.cent() == price }
-
-  prove value.owed_to(lots + [investors]) == value.owed_to(lots) + value.owed_to([investors])
-  prove if count_of(lots) == 0 {
-    every lot in lots { lot.count == 0 }
-  }
-
-  prove if count_of(lots) == 0 { value.owed_to(lots) == 0 }
 }
 
 proof fn same_lots(payouts: [Payout], positions: [Position]) {
@@ -88,9 +81,6 @@ proof fn same_proportion(value: ShareValue, part: Usd, amount: Int, weight: Int,
   require (part.units - 1) * value.cent() < weight * value.ticks < (part.units + 1) * value.cent()
 
   claim is_in_proportion(part, amount, weight, whole)
-
-  same_order(value, part.units - 1, amount, weight, whole)
-  same_order(value, part.units + 1, amount, weight, whole)
 }
 
 // If a share is worth `amount / whole` cents, either fraction gives the same comparison.
@@ -99,9 +89,6 @@ proof fn same_order(value: ShareValue, cents: Int, amount: Int, weight: Int, who
 
   claim (cents * value.cent() < weight * value.ticks) == (cents * whole < amount * weight)
   claim (cents * value.cent() > weight * value.ticks) == (cents * whole > amount * weight)
-
-  prove (cents * value.cent() - weight * value.ticks) * whole
-    == (cents * whole - amount * weight) * value.cent()
 }
 
 proof fn owed_is_at_most_the_value(value: ShareValue, lots: [Lot]) {
@@ -145,14 +132,11 @@ proof fn percentage_leaves_more_above(
   count = investors.count
   prove value.owed_to(lots) + count * value.ticks == price * value.cent()
   if value.ticks * turning.shares > turning.ticks * value.shares {
-    prove value.owed_to(lots) > rest * value.cent()
     prove count * value.ticks < (price - rest) * value.cent()
-    prove count * turning.ticks * value.shares <= count * value.ticks * turning.shares
     prove count * turning.ticks < (price - rest) * turning.cent()
   } else {
     prove value.owed_to(lots) <= rest * value.cent()
     prove count * value.ticks >= (price - rest) * value.cent()
-    prove count * turning.ticks * value.shares >= count * value.ticks * turning.shares
     prove count * turning.ticks >= (price - rest) * turning.cent()
   }
 }

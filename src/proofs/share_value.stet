@@ -52,8 +52,6 @@ pub proof fn higher_value_pays_more(base: ShareValue, other: ShareValue, lots: [
   step = at_other * base.shares - at_base * other.shares
   prove if rise <= 0 { step <= 0 } else { step >= 0 }
   prove if rise > 0 and price * base.shares <= base.ticks { step > 0 }
-  prove base.owed_to(lots) == base.owed_to(earlier) + last.count * at_base
-  prove other.owed_to(lots) == other.owed_to(earlier) + last.count * at_other
   prove gain
     == other.owed_to(earlier) * base.shares
       - base.owed_to(earlier) * other.shares
