@@ -1,7 +1,7 @@
 # Notes
 
 ## Open questions
-None.
+- **Should the investors' turning point allow for rounding?** The price above which their percentage is "about" the greater is where its exact amount ties with their money back. It has to gain a whole cent to win, which takes a few cents more, or $100 more if they hold a ten-thousandth of the company. An exact figure would change what some tables with no exercise prices show.
 
 ## Rules that must always hold
 1. Shares are whole numbers, and every round's holdings add up to its total.
@@ -31,7 +31,12 @@ None.
 - An investor who also has common shares or earned options is paid for those beside any refund.
 - Names that differ only in case, or in spaces around them, are one owner.
 - A change is refused if a round would have no shares before it, would buy less than one share or would leave the earlier owners nothing, or if a total of shares or cents wouldn't fit in 64 bits. That includes the cost of exercising all the table's options, earned or not.
-- An exercise price is zero or more, to four decimal places. One that's blank, or missing from a file, is zero.
+- An exercise price is zero or more, to four decimal places. One that's blank, or missing from a file, is zero. It's held in 64 bits, so its field refuses more than about $922 trillion.
+- An earned option is counted as receiving nothing if its exercise price isn't below the share value, even if both are zero.
+- The sale price above which a grant receives something is the highest at which it receives exactly nothing. A fraction of a cent counts as something.
+- Each grant's amounts under `o` are rounded to the nearest cent, with a half going up, so they may not add up to exactly the owner's payout.
+- An owner's grants stay open as the sale or the entries change. Esc or a tab's key closes them. On Total, `o` asks for an owner.
+- An owner's worth after exercise costs includes their shares. It's given if a grant that they have by the selected column has an exercise price.
 - Percentages on the screen are each rounded, so a column may not add up to exactly 100.00%.
 - Total stays in sight in the grid and the sale, at 80 by 24 and larger.
 - A narrow terminal drops columns from the sale, and keeps the owner and the payout. Long names wrap.

@@ -30,6 +30,7 @@ In an empty table, press `e` for the example above. Then press `p`, type `15m` a
 | Left, Right | Selects a round in the grid, or moves the sale by a month |
 | `v` | Shows the grid as percentages, shares or value on paper |
 | Enter | Edits the selected round or entry, or the sale |
+| `o` | In the sale, shows the selected owner's grants, until Esc |
 | `d` | Deletes the selected entry from the list |
 | `u` | Undoes a change |
 | `q` | Quits |
@@ -39,9 +40,9 @@ Numbers can be typed as `2,500,000`, `2500k` or `2.5m`, and dates as `2026-03-31
 Changes are saved as you make them. If a save fails, or finds that another program has changed the file, the screen says so, and the table is printed when you quit. The file is only checked when there's a change to save.
 
 ## How it counts
-- **Shares** are owned outright from the start. **Options** are earned monthly, after a cliff. The grid counts them all, earned or not.
+- **Shares** are owned outright from the start. **Options** are earned monthly, after a cliff, and may have an exercise price. The grid counts them all, earned or not, and the line under it gives their owner's worth after exercise costs too.
 - **A round's** valuation is pre-money. Its hiring reserve is a percentage of the total after the round, and is topped up at the earlier owners' expense.
-- **A sale** leaves out later rounds and grants. The investors choose as one class between their money back and their percentage of the shares and earned options. Common shares and earned options split the rest. There are no exercise prices or taxes.
+- **A sale** leaves out later rounds and grants. The investors choose as one class between their money back and their percentage, which is what their shares would receive as common ones. The rest is divided so that every common share receives the same **share value**. An earned option receives that less its exercise price, or nothing. Payouts are before taxes.
 
 NOTES.md has the finer rules.
 
@@ -51,7 +52,7 @@ NOTES.md has the finer rules.
 - Each owner has exactly the common shares, grants and investment that were entered in their name. An entry changes nobody else's holding, and takes nothing from its owner.
 - A grant comes out of the reserve while that lasts.
 - A round's investor gets every whole share that the money buys, and no more. The reserve is at least its required percentage, and is topped up only as far as to be worth that part of the post-money valuation.
-- An entry is accepted unless a total would be too large to count, or it's a round that has no owners before it, leaves them nothing or buys less than one share.
+- An entry is accepted unless a total, such as the cost of exercising every option, would be too large to count, or it's a round that has no owners before it, leaves them nothing or buys less than one share.
 - Entries take effect in date order, with a day's rounds before its grants. None is lost or repeated, and those that tie keep their order.
 - The table is kept at the start, after each round and after the last entry. A sale's table has just the entries up to its date, and is the same as the grid's wherever they have the same entries.
 
@@ -60,8 +61,12 @@ NOTES.md has the finer rules.
 
 **A sale**
 - The payouts add up exactly to the price, and none is negative. The totals are the sums of the owners' rows.
-- The investors together get the greater of their money back, as far as the price covers it, and their percentage, rounded down to a cent. They never get both, and the choice that's reported is the one that was paid.
-- Each owner's part of the refund, of the investors' percentage and of the rest is in proportion, to within a cent. Unearned and ungranted options have no part in any.
+- The investors together get the greater of their money back, as far as the price covers it, and what their shares would receive as common ones, rounded down to a cent. They never get both, and the choice that's reported is the one that was paid.
+- Each investor's part of the refund, or of the percentage, is in proportion, to within a cent.
+- The share value is the lowest that pays out all the rest. To within a cent, each owner gets that for each common share, and that less its grant's exercise price for each earned option that gains by it. Unearned and ungranted options have no part in it.
+- An option never costs its owner anything, and one that gains nothing doesn't earn them an odd cent.
+- With no exercise prices, the percentage and the rest are in proportion to the shares and earned options, to within a cent.
+- The break-even price that's worked out for a grant is exact: the share value is above its exercise price in any sale for more, and in no other.
 - Each owner's unearned count is their options less those earned. Someone who has only unearned options gets nothing.
 - Any table can be settled at any price without a crash, unless nobody has a share or an earned option, when the sale is refused.
 
@@ -71,11 +76,11 @@ NOTES.md has the finer rules.
 - A save succeeds only if its write did, and one is tried for any unsaved change when the screen closes.
 
 ## Where the proofs stop
-- They start at an entry or a sale, and end at the numbers that a screen is given. Reading what's typed, acting on the selected row, asking for the table on the sale's date and drawing the numbers are only tested.
+- They start at an entry or a sale, and end at the numbers that a screen is given. Reading what's typed, acting on the selected row, asking for the table on the sale's date or for a grant's break-even price, and drawing the numbers are only tested.
 - They take Stet's libraries as given, including the calendar and which names are one owner.
 - They cover calculations that finish. Pricing a round, earning options and settling a sale are also proved never to crash. Elsewhere, overflow and indexes are checked at run time.
 
 ## What's only tested
-- **Against a slow model,** exactly, on companies whose entries share days and names: who gets an odd cent, which entry a refusal names, and every cell of the grid and the payouts, including percentages and values on paper.
+- **Against a slow model,** exactly, on companies whose entries share days and names: who gets an odd cent, which entry a refusal names, and every cell of the grid and the payouts, including percentages and values on paper. So are each grant's cost and proceeds under `o`, and the count of options that receive nothing. The price above which the investors' percentage wins is tested to within its rounding.
 - **On a simulated machine:** that the file holds what was entered after edits, undo and kills, that a failing disk leaves the old table or the new one, that another copy's work isn't overwritten, and that a table that can't be saved is reported and printed.
-- **On examples and generated values:** reading what's typed, reading a file back, the list of entries, moving a sale by months, the explanations under the tables, long names and small screens.
+- **On examples and generated values:** reading what's typed, reading a file back, the list of entries, moving a sale by months, the explanations under the tables, an owner's worth after exercise costs, keeping Total in sight, long names and small screens.
