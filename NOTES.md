@@ -1,7 +1,7 @@
 # Notes
 
 ## Open questions
-- **Should the investors' turning point allow for rounding?** The price above which their percentage is "about" the greater is where its exact amount ties with their money back. It has to gain a whole cent to win, which takes a few cents more, or $100 more if they hold a ten-thousandth of the company. An exact figure would change what some tables with no exercise prices show.
+- **Should a copy be able to replace a file that's already there?** The ticket doesn't say. That file may hold another offer, so by rule 6 the name is refused. Replacing it would take a question to confirm.
 
 ## Rules that must always hold
 1. Shares are whole numbers, and every round's holdings add up to its total.
@@ -12,6 +12,8 @@
 6. What I've entered is never lost or overwritten without my being told.
 7. An option is never paid more than a common share less its exercise price, apart from its owner's odd cent, and never costs its owner anything.
 8. With every exercise price zero, an earned option is paid just like a common share, in proportion.
+9. A copy opens with the same entries and sale, and so the same stakes and payouts.
+10. Editing or undoing in a copy never changes the file that it came from.
 
 ## Other rules
 - A round has one investor, and its valuation is pre-money.
@@ -27,6 +29,7 @@
 - Investors choose as one class, even if a higher price then pays one of them less.
 - Investors take their money back when it ties with their percentage. If the price doesn't cover it, they share the price by what each put in.
 - The investors' percentage is what their shares would receive if the whole price were divided with theirs counted as common, rounded down to a cent. It's named as a part of the price, so it's 0.00% of a sale for $0.
+- The investors' turning point, above which their percentage is "about" the greater, is the price at which the exact amounts tie. It doesn't allow for rounding.
 - Within a class, each owner's exact sum is rounded down. Odd cents go to those who lost most by rounding, and then to the earliest owner.
 - An investor who also has common shares or earned options is paid for those beside any refund.
 - Names that differ only in case, or in spaces around them, are one owner.
@@ -42,6 +45,12 @@
 - A narrow terminal drops columns from the sale, and keeps the owner and the payout. Long names wrap.
 - On a short terminal, a table keeps at least half the room, and the explanations under it are cut.
 - A sale that's moved by months keeps its day, or takes the last day of a shorter month. Only the date that's shown is saved.
-- Undo covers entries and the sale, back to when the program started.
+- Undo covers entries and the sale, back to when the program started. Making a copy isn't a change to undo, and earlier changes are then undone in the copy.
 - The file is checked only when there's a change to save.
 - A file that isn't a valid table is left alone, and the program exits with 1.
+- A copy's name is read like the one on the command line, less the spaces around it. So it starts from the folder that the program was started in, may lead anywhere, and can't be just `-`. No ending is added, and no folder is created.
+- A copy is refused if its name is blank, is taken, or leads to the file that I'm working in, even before that exists. The form then says why and keeps what was typed, and I'm still in the same file.
+- Any unsaved change is saved in the old file before a copy is made. If it can't be, the copy is still made, and the screen says that the old file wasn't saved.
+- A copy has the permissions of any new file, and not the old file's.
+- Making a copy leaves the tab and the selection where they were.
+- The line with the tabs names the file that I'm working in, without its folders. The name is shortened or dropped before a tab is.
