@@ -15,7 +15,7 @@ pub const home = "\x1b[H"
 pub const escape = "\x1b"
 pub const clear = "\x15"
 
-pub data Driver { state: App, session: ui.Session }
+pub data Driver { state: App, session: ui.Session, file_name: Text = "t.json" }
 
 pub fn Driver.new(entries: List<Entry>, size: (Int, Int) = (80, 24)) -> Driver {
   Driver {
@@ -29,7 +29,10 @@ pub fn Driver.entries(self) -> List<Entry> { @state.history.entries }
 pub fn Driver.frame_after(edit self, keys: Str) -> tui.Frame {
   @session.send_keys(keys)
   edit state = @state
-  @session.render((edit provider) => with ui.View = edit provider { view.show(edit state) })
+  file_name = @file_name
+  @session.render((edit provider) => with ui.View = edit provider {
+    view.show(edit state, file_name)
+  })
 }
 
 // Types the keys, and returns the screen as one line, with a single space between its words.

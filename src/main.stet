@@ -45,7 +45,7 @@ fn State.save_changes(edit self) {
 fn run_on_screen(edit state: State) -> ui.Ending {
   (ending, received) = terminal.full_screen(time_to_stop, screen => with ScreenIo = screen.io() {
     ui.run(edit state, (edit draft, edit provider) => with ui.View = edit provider {
-      view.show(edit draft.app)
+      view.show(edit draft.app, draft.file.name())
       if draft.app.has_unsaved_changes and ui.every("save", save_interval) {
         draft.save_changes() catch failure { draft.app.save_problem = failure.message }
       }

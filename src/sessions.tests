@@ -113,6 +113,18 @@ test "an exercise price can be added to an earlier build's file, undone, and kep
   })
 }
 
+fn tabs_of(program: HostProcess) -> Text { screen_of(program).lines()[0] }
+
+test "the line with the tabs names the file on every screen" with scenarios {
+  scenarios.run(main.main, autostart: false, () => {
+    program = start_copy()
+    for keys in ["", "e", "2", "3", "p", "1m\r\r"] {
+      press(program, keys)
+      expect tabs_of(program).contains(" offer.json")
+    }
+  })
+}
+
 test "a date that's left blank is today's" with scenarios {
   scenarios.run(main.main, autostart: false, () => {
     program = start_copy()

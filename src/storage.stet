@@ -43,6 +43,11 @@ pub fn open(path: Path) -> (TableFile, Version) {
   (TableFile { path, own_contents: [Frozen.of(contents)] }, version)
 }
 
+// The name to show, without its folders.
+pub fn TableFile.name(self) -> Text {
+  if @path.name() is some(last) { last.bytes.utf8_lossy() } else { @path.display() }
+}
+
 // Refuses to overwrite what someone else has put in the file.
 pub fn TableFile.save(edit self, version: Version) {
   claim if succeeds { io.update returned _ }

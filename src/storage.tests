@@ -33,6 +33,11 @@ test "so is any table, whatever its names, dates and amounts" (entries: List<Ent
   expect open("t.json").1 == version
 }
 
+test "a file is named without its folders" {
+  expect open("t.json").0.name() == "t.json"
+  expect open("/offers/2027/birch två").0.name() == "birch två"
+}
+
 test "a file that can't be read isn't taken for an empty table" {
   io.make_folders("t.json")
   expect open("t.json") fails Failure { .. }

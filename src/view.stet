@@ -7,7 +7,7 @@ import ./screens/form_dialog
 import ./screens/ownership
 import ./screens/payouts
 
-pub fn show(edit state: App) {
+pub fn show(edit state: App, file_name: Str) {
   // A notice lasts until the next key.
   ui.intercept_keys(_ => {
     state.notice.clear()
@@ -15,7 +15,7 @@ pub fn show(edit state: App) {
   })
 
   ui.column(padding: (1, 0), () => {
-    screen_tabs(edit state)
+    top_line(edit state, file_name)
     ui.separator()
     current_screen(edit state)
     if not state.notice.is_empty() { ui.text(state.notice, style: Style { color: :yellow }) }
@@ -28,6 +28,19 @@ pub fn show(edit state: App) {
   })
 
   form_dialog.show(edit state)
+}
+
+// Each tab has a space on either side of its title, and a gap after it.
+const tabs_width = Screen.all.sum(screen => screen.title.size + 3)
+
+// The file's name only gets the room that the tabs leave.
+fn top_line(edit state: App, file_name: Str) {
+  ui.with_size(height: :fixed(1), (room, _) => ui.row(gap: 1, () => {
+    screen_tabs(edit state)
+    if room > tabs_width {
+      ui.label(file_name, style: ui.theme().muted, align: :right, width: :fill)
+    }
+  }))
 }
 
 // The library's tabs would take Left and Right, which the screens need.

@@ -93,6 +93,26 @@ test "the grid's selection survives the loss of its row and its column" {
   expect user.press("\x1b[F2\x1b[Fdddd1").contains("Total: 100.00%, 7,000,000 shares.")
 }
 
+fn tabs_line(file_name: Str, columns: Int) -> Text {
+  var user = Driver([], size: (columns, 24))
+  user.file_name = file_name
+  user.frame_after("").text().lines()[0].trim_end()
+}
+
+test "the file's name follows the tabs, and gives way to them" {
+  tabs = "  1 Ownership   2 Entries   3 Sale"
+  expect tabs_line("offer.json", 50) == "{tabs}     offer.json"
+  expect tabs_line("offer.json", 47) == "{tabs}  offer.json"
+  expect tabs_line("offer.json", 44) == "{tabs}  offer.…"
+  for columns in 36..=80 {
+    expect tabs_line("long".repeat(60), columns).starts_with(tabs)
+  }
+
+  for columns in 1..=36 {
+    expect tabs_line("long".repeat(60), columns) == tabs_line("", columns)
+  }
+}
+
 // An ellipsis marks whatever a widget has cut off.
 test "a screen with rows to spare cuts nothing off, however long an owner's name is" {
   name = "Evergreen ".repeat(each(1, 3, 12))
