@@ -52,7 +52,7 @@ pub fn TableFile.name(self) -> Text {
 pub fn TableFile.save(edit self, version: Version) {
   claim if succeeds { io.update returned _ }
 
-  contents = Frozen.of("{encode(version)}\n".into_bytes())
+  contents = contents_for(version)
   @own_contents.push_unique(contents)
   io.update(@path, wait: longest_wait, found => {
     if found is some(bytes) and not @own_contents.any(own => own[..] == bytes) {
@@ -65,6 +65,43 @@ pub fn TableFile.save(edit self, version: Version) {
   }
 
   @own_contents = [contents]
+}
+
+// Writes a new file, and returns it. Whatever has that name already may be another offer, so it's
+// never replaced.
+pub fn TableFile.save_copy(edit self, path: Path, version: Version) -> TableFile {
+  @refuse_own_path(path)
+  contents = contents_for(version)
+  @own_contents.push_unique(contents)  // The path may yet turn out to be this file's.
+  io.save_new(path, contents[..], wait: longest_wait) catch e {
+    if e.reason is :exists {
+      fail Failure { message: "that name is taken, so choose another" }
+    }
+
+    fail Failure { message: "{e}" }
+  }
+
+  // Some names only turn out to be one once the file exists, as on a disk that ignores case.
+  @refuse_own_path(path)
+  TableFile { path, own_contents: [contents] }
+}
+
+// This file's name may be free, since it isn't created until the first save.
+fn TableFile.refuse_own_path(self, path: Path) {
+  // A file that's out of reach mustn't prevent a copy, which is then the way to keep the work.
+  is_own = {
+    io.is_same_file(@path, path) or (io.is_within(@path, path) and io.is_within(path, @path))
+  } catch _ {
+    false
+  }
+
+  if is_own {
+    fail Failure { message: "that's the file that you're working in" }
+  }
+}
+
+fn contents_for(version: Version) -> Frozen<List<u8>> {
+  Frozen.of("{encode(version)}\n".into_bytes())
 }
 
 pub fn encode(version: Version) -> Text {

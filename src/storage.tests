@@ -1,3 +1,4 @@
+import file_details
 import sim
 import system { FakeDisk, FakeLog }
 import tasks
@@ -21,7 +22,10 @@ test "a table is the same after it's saved and opened" {
   expect open("t.json").1 == sold_for(1)
 }
 
-test "so is any table, whatever its names, dates and amounts" (entries: List<Entry>, sale: Sale?) {
+test "so is any table or its copy, whatever its names, dates and amounts" (
+  entries: List<Entry>,
+  sale: Sale?,
+) {
   var past = History.empty()
   for entry in entries {
     past = History(past.entries + [entry]) catch Impossible(_) { continue }
@@ -31,6 +35,9 @@ test "so is any table, whatever its names, dates and amounts" (entries: List<Ent
   var file = open("t.json").0
   file.save(version)
   expect open("t.json").1 == version
+
+  _ = file.save_copy("u.json", version)
+  expect open("u.json").1 == version
 }
 
 test "a file is named without its folders" {
@@ -100,4 +107,83 @@ test "a failed save leaves the old table or the new one, and doesn't block the n
   file.save(sold_for(3))
   Disk.restart(Sim.below(9))
   expect open("t.json").1 == sold_for(3)
+}
+
+test "saving in a copy leaves the file that it came from" {
+  var first = open("t.json").0
+  first.save(sold_for(1))
+  var second = first.save_copy("u.json", sold_for(1))
+  second.save(sold_for(2))
+  expect open("t.json").1 == sold_for(1) and open("u.json").1 == sold_for(2)
+}
+
+test "a copy replaces nothing, and creates no folder" {
+  io.save("offer.json", encode(sold_for(1)))
+  io.save("empty", "")
+  io.make_folders("offers")
+  file_details.make_symlink("nowhere", "link")
+  before = copy Fs.files
+  path = system.any_path(each("offer.json", "empty", "offers", "link", "missing/u.json", "new/"))
+  var file = open("t.json").0
+  expect file.save_copy(path, sold_for(2)) fails Failure { .. }
+  expect Fs.files == before and not io.exists("missing") and not io.exists("new")
+}
+
+const own_file = Failure { message: "that's the file that you're working in" }
+
+test "a file can't be its own copy, however it's spelled and whether or not it exists" {
+  io.make_folders("offers")
+  file_details.make_symlink("/here", "link")
+  var file = open("t.json").0
+  if each(false, true) { file.save(sold_for(1)) }
+  before = copy Fs.files
+  path =
+    system.any_path(each("t.json", "./t.json", "/here/t.json", "offers/../t.json", "link/t.json"))
+  expect file.save_copy(path, sold_for(2)) fails own_file
+  expect Fs.files == before
+}
+
+test "nor by a name that only leads to it once it's written, and it can still be saved" {
+  if each(false, true) {
+    Fs.ignores_case = true
+  } else {
+    file_details.make_symlink("T.json", "t.json")
+  }
+
+  var file = open("t.json").0
+  expect file.save_copy("T.json", sold_for(1)) fails own_file
+  file.save(sold_for(2))
+  expect open("t.json").1 == sold_for(2)
+}
+
+test "a table can be copied when its own file is out of reach" {
+  io.make_folders("locked")
+  var file = open("locked/t.json").0
+  file_details.chmod("locked", 0)
+  _ = file.save_copy("u.json", sold_for(1))
+  expect open("u.json").1 == sold_for(1)
+}
+
+// Each task copies a sale whose price is its index. Returns the indexes of those that succeeded.
+fn copy_at_once(file: TableFile) -> List<u8> {
+  outcomes = tasks.map([u8(0), 1], index => {
+    var mine = copy file
+    _ = mine.save_copy("u.json", sold_for(index)) catch Failure(_) { return false }
+    true
+  })
+
+  [u8(0), 1].filter(index => outcomes[index])
+}
+
+test "of two copies to one name at once, one is refused and the other is kept" {
+  saved = copy_at_once(open("t.json").0)
+  expect saved.size == 1 and open("u.json").1 == sold_for(saved[0])
+}
+
+test "on a failing disk, a copy is whole or absent, and one that succeeded lasts" {
+  file = open("t.json").0
+  saved = simulate(() => copy_at_once(file))
+  Disk.restart(Sim.below(9))
+  for index in saved { expect open("u.json").1 == sold_for(index) }
+  if io.exists("u.json") { expect [sold_for(0), sold_for(1)].has(open("u.json").1) }
 }
