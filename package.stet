@@ -3,5 +3,7 @@ stet 55 sha384:26ddffcae810c9e652173bd82c143449b901fbec22662ef3d37be99e9c436ea6b
 // All that this program may access.
 limits src/main.stet
   may run nothing
-  may edit args, captable.json
-  may read /etc/localtime, /usr/share/zoneinfo
+  // A copy goes wherever the user names, as the file on the command line does.
+  may edit anything
+  only src/main may use system.any_path
+  only src/storage may use files except files.read

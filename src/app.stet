@@ -39,6 +39,9 @@ pub type App {
   // The sale shows these in place of its payouts.
   pub open_grants: OpenGrants? = none,
   pub form: Form? = none,
+  // The file that the open form has asked for. Whoever takes this writes the copy, and says how it
+  // went.
+  pub requested_copy: Text? = none,
   // What the last key did, or why it did nothing.
   pub notice: Text = "",
 }
@@ -121,6 +124,7 @@ pub fn App.move_sale(edit self, months: Int) {
 }
 
 // Closes the form if what it holds is accepted. Otherwise, returns any one field that's at fault.
+// A copy's form stays open until the copy has been written.
 pub fn App.submit_form(edit self) -> Field? {
   var submitted = @form.take() else return none
   var faulty: Field? = none
@@ -140,7 +144,19 @@ fn App.accept(edit self, submitted: Form) {
   match submitted.answer() {
     :entry(entry) => @store(entry, submitted.replaces)
     :sale(next) => @set_sale(next)
+    :copy_to(file) => (@form, @requested_copy) = (submitted, file)
   }
+}
+
+pub fn App.report_copy_failure(edit self, reason: Str) {
+  if edit @form is some(open) { open.problem = "Can't save the copy: {reason}." }
+}
+
+// `old_file_problem` is why the file that was copied couldn't be saved first.
+pub fn App.report_copy(edit self, file_name: Str, old_file_problem: Text?) {
+  @form = none
+  @notice = "Saved a copy. You're now working in {file_name}."
+  if old_file_problem is some(problem) { @notice += " The old file wasn't saved: {problem}." }
 }
 
 fn App.store(edit self, entry: Entry, replaces: Size?) {

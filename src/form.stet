@@ -1,4 +1,4 @@
-// The fields that describe an entry or a sale, and how what's typed in them is read.
+// The fields that describe an entry, a sale or a copy, and how what's typed in them is read.
 import time { Date }
 import unicode
 import ./amounts {
@@ -24,6 +24,7 @@ pub table Field  | label: Str            | expected: Str {
   investment     | "Investment"          | "dollars and cents above 0, such as 500,000 or 500k"
   reserve        | "Hiring reserve"      | "a percentage of the total after the round, such as 10"
   price          | "Sale price"          | "dollars and cents, such as 50,000,000 or 50m"
+  file           | "File"                | "a name for a new file, such as second.json"
 }
 
 pub table Kind | title: Str {
@@ -31,6 +32,7 @@ pub table Kind | title: Str {
   grant        | "Option grant"
   round        | "Funding round"
   sale         | "Sale"
+  save_copy    | "Save a copy"
 }
 
 fn Kind.fields(self) -> List<Field> {
@@ -39,6 +41,7 @@ fn Kind.fields(self) -> List<Field> {
     :grant => [:owner, :options, :date, :months, :cliff, :exercise_price]
     :round => [:round_name, :investor, :valuation, :investment, :reserve, :date]
     :sale => [:price, :date]
+    :save_copy => [:file]
   }
 }
 
@@ -108,7 +111,7 @@ pub fn Form.default_text(self, field: Field) -> Text {
   }
 }
 
-pub type Answer = entry(Entry) | sale(Sale)
+pub type Answer = entry(Entry) | sale(Sale) | copy_to(file: Name)
 
 // Fails at the first field that can't be read.
 pub fn Form.answer(self) -> Answer {
@@ -117,6 +120,7 @@ pub fn Form.answer(self) -> Answer {
     :grant => :entry(:grant(@grant()))
     :round => :entry(:round(@round()))
     :sale => :sale(@sale())
+    :save_copy => :copy_to(@file())
   }
 }
 
@@ -141,6 +145,16 @@ fn Form.round(self) -> Round {
 fn Form.sale(self) -> Sale {
   price = parse_money(@text_in(:price)) else fail Field.price.invalid()
   Sale { price, date: @date() }
+}
+
+// The command line doesn't take a lone dash for a file either.
+fn Form.file(self) -> Name {
+  name = @name(:file)
+  if name == "-" {
+    fail Invalid { field: :file, message: "For a file with that name, write ./-" }
+  }
+
+  name
 }
 
 fn Form.schedule(self) -> Schedule {

@@ -4,7 +4,7 @@ import ./fixtures { grant_for, round_by, shares_for, trimmed }
 const today = Date { year: 2027, month: 1, day: 8 }
 
 fn entered(kind: Kind, texts: [Text]) -> Entry {
-  :entry(entry) = filled(kind, today, texts).answer() else panic("that's a sale")
+  :entry(entry) = filled(kind, today, texts).answer() else panic("that isn't an entry")
   entry
 }
 
@@ -31,6 +31,18 @@ test "the first field that can't be read is named" {
   expect entered(:round, ["A", "B", "8", "2", "101", "x"]) fails Invalid { field: :reserve, .. }
   expect entered(:round, ["A", "B", "8", "two", "", ""]) fails Invalid { field: :investment, .. }
   expect entered(:sale, [each("", "-1", "0.001"), ""]) fails Invalid { field: :price, .. }
+}
+
+test "a copy's name only loses the spaces around it" {
+  name = each("second.json", "offers/birch two", "../Birch", "/tmp/x", "~/x", "-x", "./-")
+  expect filled(:save_copy, today, [" {name}  "]).answer() == :copy_to(name)
+}
+
+test "a copy's name can't be blank, or a lone dash" {
+  expect filled(:save_copy, today, [each("", "  ", " - ")]).answer() fails Invalid {
+    field: :file,
+    ..,
+  }
 }
 
 test "opening an entry and saving it changes nothing" {

@@ -24,9 +24,9 @@ Options is cli.Cli { file as "FILE" }
 const time_to_stop = 5s
 const save_interval = 250ms
 
-// There's one way to save, and no other way to count a table as saved.
-claim never uses files except [files.read, TableFile.save]
-claim never uses App.mark_saved except [State.save_changes]
+// A table is saved in its own file or in a copy, and there's no other way to count it as saved.
+claim never uses files except [files.read, TableFile.save, TableFile.save_copy]
+claim never uses App.mark_saved except [State.save_changes, State.move_to_copy]
 
 type State { app: App, file: TableFile }
 
@@ -41,11 +41,34 @@ fn State.save_changes(edit self) {
   @app.mark_saved()
 }
 
+fn State.move_to_copy(edit self, path: Path) {
+  claim before App.mark_saved(marked) {
+    last TableFile.save_copy(_, _, version) returned _ and identical(version, marked.version())
+  }
+
+  // The old file keeps the table as it stands. If it can't, a copy is needed all the more.
+  var old_file_problem: Text? = none
+  @save_changes() catch failure { old_file_problem = failure.message }
+
+  @file = @file.save_copy(path, @app.version())
+  @app.mark_saved()
+  @app.report_copy(@file.name(), old_file_problem)
+}
+
+// This comes before the next key is read, so that no later change can reach the old file.
+fn State.make_requested_copy(edit self) {
+  name = @app.requested_copy.take() else return
+
+  // The user has typed the name, so it may lead anywhere, like the one on the command line.
+  @move_to_copy(system.any_path(name)) catch failure { @app.report_copy_failure(failure.message) }
+}
+
 // Takes over the terminal, runs the view until it ends, and then puts the terminal back.
 fn run_on_screen(edit state: State) -> ui.Ending {
   (ending, received) = terminal.full_screen(time_to_stop, screen => with ScreenIo = screen.io() {
     ui.run(edit state, (edit draft, edit provider) => with ui.View = edit provider {
       view.show(edit draft.app, draft.file.name())
+      draft.make_requested_copy()
       if draft.app.has_unsaved_changes and ui.every("save", save_interval) {
         draft.save_changes() catch failure { draft.app.save_problem = failure.message }
       }

@@ -17,19 +17,21 @@ import ./storage
 
 const saved_example: [u8] = embed "samples/example.json"
 
-fn start_copy() -> HostProcess {
-  program = start_command("offer.json", has_terminal: true)
+pub fn start_on(arguments: Str) -> HostProcess {
+  program = start_command(arguments, has_terminal: true)
   wait(1s)
   program
 }
 
+fn start_copy() -> HostProcess { start_on("offer.json") }
+
 // Types the keys, and leaves time for a save.
-fn press(program: HostProcess, keys: Str) {
+pub fn press(program: HostProcess, keys: Str) {
   program.type_text(keys)
   wait(1s)
 }
 
-fn screen_of(program: HostProcess) -> Text {
+pub fn screen_of(program: HostProcess) -> Text {
   var pane = tui.Pane.new(80, 24, 0)
   _ = pane.push(program.terminal_output().bytes)
   pane.frame(0).text()
@@ -113,7 +115,7 @@ test "an exercise price can be added to an earlier build's file, undone, and kep
   })
 }
 
-fn tabs_of(program: HostProcess) -> Text { screen_of(program).lines()[0] }
+pub fn tabs_of(program: HostProcess) -> Text { screen_of(program).lines()[0] }
 
 test "the line with the tabs names the file on every screen" with scenarios {
   scenarios.run(main.main, autostart: false, () => {
@@ -182,7 +184,7 @@ fn Versions.act(edit self, action: Action) -> Text {
   keys
 }
 
-fn select(row: Int) -> Text { "2{home}{down.repeat(row)}" }
+pub fn select(row: Int) -> Text { "2{home}{down.repeat(row)}" }
 
 fn renamed(take entry: Entry, name: Str) -> Entry {
   match edit entry {

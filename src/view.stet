@@ -84,6 +84,7 @@ fn shared_keys(edit state: App) {
   if shortcut(edit help, 'g', "add grant") { state.add(:grant) }
   if shortcut(edit help, 'r', "add round") { state.add(:round) }
   if shortcut(edit help, 'p', "sale price") { state.edit_sale() }
+  if shortcut(edit help, 'c', "copy") { state.add(:save_copy) }
   if shortcut(edit help, 'u', "undo") { state.undo() }
   if shortcut(edit help, 'q', "quit") { ui.quit() }
   ui.styled_text(help)

@@ -93,6 +93,15 @@ test "the grid's selection survives the loss of its row and its column" {
   expect user.press("\x1b[F2\x1b[Fdddd1").contains("Total: 100.00%, 7,000,000 shares.")
 }
 
+test "c is in the help and opens its form on every screen, and Esc cancels it" {
+  var user = Driver([])
+  before = user.press(each("", "e1", "e2", "e3", "ep1m\r\r", "ep1m\r\r{down}{down}o"))
+  expect user.frame_after("").text().lines()[23].ends_with("c copy  u undo  q quit")
+  form = user.press("cu.json")
+  expect form.contains("Save a copy") and form.contains("File u.json")
+  expect user.press(escape) == before and user.state.requested_copy is none
+}
+
 fn tabs_line(file_name: Str, columns: Int) -> Text {
   var user = Driver([], size: (columns, 24))
   user.file_name = file_name

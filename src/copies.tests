@@ -1,0 +1,116 @@
+// These tests save copies of a table, with the whole program on a simulated machine.
+import server/scenarios { HostProcess, main_host, read_file }
+import ./driver { clear, down, escape }
+import ./main
+import ./sessions { press, screen_of, select, start_on, tabs_of }
+
+const sell_for_15m = "p{clear}15m\r"
+
+fn value_series_a_at_32m() -> Text { "{select(5)}\r{down}{down}{clear}32m\r" }
+
+// The example, sold for $50m.
+fn start_first() -> HostProcess {
+  program = start_on("first.json")
+  press(program, "ep50m\r2027-01-08\r")
+  program
+}
+
+fn quit(program: HostProcess) {
+  press(program, "q")
+  expect program.exit_code() == 0
+}
+
+// Whether the file opens with this in the owner's row, on the screen that has that key.
+fn opens_with(file: Str, key: Str, owner: Str, cell: Str) -> Bool {
+  program = start_on(file)
+  press(program, key)
+  screen = screen_of(program)
+  quit(program)
+  screen.lines().any(line => line.starts_with(" {owner} ") and line.contains(" {cell}"))
+}
+
+fn file_names() -> List<Text> { main_host().edit_disk(disk => disk.files.keys().sorted()) }
+
+test "an offer is changed in a copy, and the first file keeps its own" with scenarios {
+  scenarios.run(main.main, autostart: false, () => {
+    program = start_first()
+    expect tabs_of(program).contains("first.json")
+    press(program, "csecond.json\r")
+    expect screen_of(program).contains("Saved a copy. You're now working in second.json.")
+    expect screen_of(program).contains("$15,927,945.80")
+    expect tabs_of(program).contains("second.json") and not tabs_of(program).contains("first")
+    expect read_file("second.json") == read_file("first.json")
+
+    press(program, value_series_a_at_32m())
+    quit(program)
+    expect opens_with("second.json", "1", "Ada", "29.82%")
+    expect opens_with("second.json", "3", "Ada", "$17,211,921.70")
+    expect opens_with("first.json", "1", "Ada", "27.63%")
+    expect opens_with("first.json", "3", "Ada", "$15,927,945.80")
+  })
+}
+
+// The keys come all at once, so the change is still unsaved when the copy is asked for.
+test "a change from before the copy is in the first file, and is undone in the copy"
+    with scenarios {
+  scenarios.run(main.main, autostart: false, () => {
+    program = start_first()
+    press(program, "{value_series_a_at_32m()}csecond.json\ruq")
+    expect program.exit_code() == 0
+    expect opens_with("first.json", "3", "Ada", "$17,211,921.70")
+    expect opens_with("second.json", "3", "Ada", "$15,927,945.80")
+  })
+}
+
+test "a copy can be copied" with scenarios {
+  scenarios.run(main.main, autostart: false, () => {
+    program = start_first()
+    press(program, "csecond.json\r{sell_for_15m}cthird.json\r")
+    press(program, "{select(4)}\r{down.repeat(5)}{clear}0.30\r")
+    quit(program)
+    expect opens_with("first.json", "3", "Dana", "$149,324.49")
+    expect opens_with("second.json", "3", "Dana", "$27,027.03")
+    expect opens_with("third.json", "3", "Dana", "$15,837.84")
+  })
+}
+
+test "a copy goes in the folder that's named, and is shown without it" with scenarios {
+  scenarios.run(main.main, autostart: false, () => {
+    main_host().edit_disk(disk => { disk.folders["offers"] = true })
+    program = start_first()
+    press(program, "c offers/birch two \r")
+    expect file_names() == ["first.json", "offers/birch two"]
+    expect read_file("offers/birch two") == read_file("first.json")
+    expect tabs_of(program).contains(" birch two") and not tabs_of(program).contains("offers")
+  })
+}
+
+test "a copy that's refused keeps what was typed, and the work stays in its file" with scenarios {
+  scenarios.run(main.main, autostart: false, () => {
+    program = start_first()
+    press(program, "c\r")
+    expect screen_of(program).contains("Enter a name for a new file")
+    press(program, "missing/second.json\r")
+    expect screen_of(program).contains("File                 missing/second.json")
+    expect screen_of(program).contains(`Can't save the copy: "missing/second.json": no such file`)
+    expect tabs_of(program).contains("first.json")
+
+    press(program, escape)
+    press(program, sell_for_15m)
+    quit(program)
+    expect file_names() == ["first.json"]
+    expect not main_host().edit_disk(disk => disk.is_folder("missing"))
+    expect opens_with("first.json", "3", "Dana", "$27,027.03")
+  })
+}
+
+test "an empty table is copied, and its own file still isn't created" with scenarios {
+  scenarios.run(main.main, autostart: false, () => {
+    program = start_on("")
+    expect tabs_of(program).contains("captable.json")
+    press(program, "cblank.json\r")
+    quit(program)
+    expect file_names() == ["blank.json"]
+    expect screen_of(start_on("blank.json")).contains("press e to explore an example")
+  })
+}
