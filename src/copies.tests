@@ -1,6 +1,6 @@
 // These tests save copies of a table, with the whole program on a simulated machine.
-import server/scenarios { HostProcess, main_host, read_file }
-import ./driver { clear, down, escape }
+import server/scenarios { HostProcess, main_host, read_file, wait, write_file }
+import ./driver { clear, down, escape, left }
 import ./main
 import ./sessions { press, screen_of, select, start_on, tabs_of }
 
@@ -112,5 +112,80 @@ test "an empty table is copied, and its own file still isn't created" with scena
     quit(program)
     expect file_names() == ["blank.json"]
     expect screen_of(start_on("blank.json")).contains("press e to explore an example")
+  })
+}
+
+test "a copy never replaces an offer, and its form takes another name" with scenarios {
+  scenarios.run(main.main, autostart: false, () => {
+    program = start_first()
+    first = read_file("first.json")
+    press(program, "csecond.json\r{sell_for_15m}cfirst.json\r")
+    expect screen_of(program).contains("that name is taken")
+    press(program, "{clear}./second.json\r")
+    expect screen_of(program).contains("that's the file that you're working in")
+    expect tabs_of(program).contains("second.json")
+
+    press(program, "{clear}third.json\r")
+    expect tabs_of(program).contains("third.json") and read_file("first.json") == first
+  })
+}
+
+test "a copy rescues a table whose file can't be saved, and says that it wasn't" with scenarios {
+  scenarios.run(main.main, autostart: false, () => {
+    program = start_first()
+    write_file("first.json", "someone else's")
+    press(program, "{sell_for_15m}cmissing/second.json\r")
+    expect screen_of(program).contains("Not saved")
+    press(program, "{clear}second.json\r")
+    expect screen_of(program).contains("The old file wasn't saved")
+    expect not screen_of(program).contains("Not saved")
+    quit(program)
+    expect read_file("first.json") == "someone else's"
+    expect opens_with("second.json", "3", "Dana", "$27,027.03")
+  })
+}
+
+test "a copy that doesn't fit on the disk leaves no file, and can be tried again" with scenarios {
+  scenarios.run(main.main, autostart: false, () => {
+    program = start_first()
+    free_bytes = main_host().edit_disk(disk => replace(edit disk.free_bytes, 100))
+    press(program, "csecond.json\r")
+    expect screen_of(program).contains("Can't save the copy") and file_names() == ["first.json"]
+    main_host().edit_disk(disk => { disk.free_bytes = free_bytes })
+    press(program, "\r")
+    expect read_file("second.json") == read_file("first.json")
+  })
+}
+
+test "of two programs that copy to one name at once, one moves there" with scenarios {
+  scenarios.run(main.main, autostart: false, () => {
+    names = ["Ada", "Ben"]
+    programs = [start_on("Ada"), start_on("Ben")]
+    for at, program in programs { program.type_text("s{names[at]}\r100\rcboth.json\r") }
+    wait(1s)
+
+    (winner, loser) = if tabs_of(programs[0]).contains("both.json") { (0, 1) } else { (1, 0) }
+    expect read_file("both.json") == read_file(names[winner])
+    expect tabs_of(programs[loser]).contains(names[loser])
+    expect screen_of(programs[loser]).contains("Can't save the copy")
+  })
+}
+
+// What's under the tabs, after a key that only clears the notice.
+fn body_of(program: HostProcess) -> Text {
+  press(program, "x")
+  screen_of(program).lines()[1..].join("\n")
+}
+
+test "a program that has made a copy goes on just like one that hasn't" with scenarios {
+  scenarios.run(main.main, autostart: false, () => {
+    (copied, plain) = (start_on("first.json"), start_on("plain.json"))
+    place = each("1{down}{down}{left}v", select(3), "3{down.repeat(4)}", "3{down.repeat(4)}o")
+    for program in [copied, plain] { press(program, "ep50m\r2027-01-31\r{left}{left}{place}") }
+    press(copied, "csecond.json\r")
+    for keys in ["", down, left, "o", "\r", escape, "u", "uuuuu"] {
+      for program in [copied, plain] { press(program, keys) }
+      expect body_of(copied) == body_of(plain)
+    }
   })
 }

@@ -135,11 +135,24 @@ test "a date that's left blank is today's" with scenarios {
   })
 }
 
-type Action = add(seed: u32) | rename(row: u8) | delete(row: u8) | sell(price: u8) | undo | kill
+type Action =
+  | add(seed: u32)
+  | rename(row: u8)
+  | delete(row: u8)
+  | sell(price: u8)
+  | undo
+  | kill
+  | save_copy(file: u8)
+
 type Actions = List<Action> where it.size <= 12
 
-// The versions since the program started. The last is the current one.
-data Versions { all: List<Version> }
+data Versions {
+  // The versions since the program started. The last is the current one.
+  all: List<Version>,
+  file: Text = "offer.json",
+  // What each earlier file held when it was copied.
+  left_behind: Map<Text, Version> = Map(),
+}
 
 fn Versions.current(self) -> Version { @all[@all.size - 1] }
 
@@ -178,6 +191,16 @@ fn Versions.act(edit self, action: Action) -> Text {
       return "u"
     }
     :kill => @all = [@current()]
+    :save_copy(number) => {
+      // There are few names, so that some are taken.
+      name = "copy{number % 4}"
+      if name != @file and not @left_behind.has(name) {
+        @left_behind[@file] = @current()
+        @file = name
+      }
+
+      keys = "c{name}\r"
+    }
   }
 
   @change(entered, offer)
@@ -204,15 +227,29 @@ fn check_session(actions: [Action]) {
     press(program, escape)  // A refused form stays open.
     if action is :kill {
       program.signal(:kill)
-      program = start_copy()
+      program = start_on(versions.file)
     }
 
-    saved = read_file("offer.json") else storage.encode(empty)
-    expect saved.trim() == storage.encode(versions.current())
+    var expected = copy versions.left_behind
+    expected[versions.file] = versions.current()
+    for file, version in expected {
+      saved = read_file(file) else storage.encode(empty)
+      expect saved.trim() == storage.encode(version)
+    }
   }
 }
 
-test "the file follows any changes, undos and kills" (actions: Actions) with scenarios {
+test "the files follow any changes, undos, copies and kills" (actions: Actions) with scenarios {
+  scenarios.run(main.main, autostart: false, () => check_session(actions))
+}
+
+test "a session can be undone to its start through several copies" with scenarios {
+  var actions = List<Action>()
+  for step in 0..6 {
+    actions += [:add(u32(step)), :sell(u8(step)), :save_copy(u8(step))]
+  }
+
+  actions += List.filled(12, Action.undo)
   scenarios.run(main.main, autostart: false, () => check_session(actions))
 }
 

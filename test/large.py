@@ -1,6 +1,6 @@
 #!/usr/bin/env python3
 """Opens a table of 25 rounds, 10,000 grants to hires and as many to the founder, visits each screen,
-and kills the program once it has saved a change."""
+saves a copy, and kills the program once it has saved a change there."""
 import fcntl
 import json
 import os
@@ -8,11 +8,13 @@ import pty
 import select
 import struct
 import subprocess
+import tempfile
 import termios
 import time
 
 GRANTS = 10_000
 ROUNDS = 25
+ENTRIES = 1 + 2 * GRANTS + ROUNDS
 SECONDS_TO_WAIT = 30
 
 
@@ -29,8 +31,8 @@ def large_table():
     return {"entries": entries}
 
 
-def saved_table():
-    with open("large.json") as file:
+def saved_table(name):
+    with open(name) as file:
         return json.load(file)
 
 
@@ -47,6 +49,10 @@ def press(terminal, keys, is_done):
 with open("large.json", "w") as file:
     json.dump(large_table(), file)
 
+# Only the built program shows that the limits let a copy leave the working folder.
+elsewhere = tempfile.TemporaryDirectory()
+copy = os.path.join(elsewhere.name, "copy.json")
+
 terminal, device = pty.openpty()
 fcntl.ioctl(device, termios.TIOCSWINSZ, struct.pack("HHHH", 24, 80, 0, 0))
 program = subprocess.Popen(
@@ -60,9 +66,13 @@ try:
     press(terminal, b"2", lambda output: b"cliff" in output)
     press(terminal, b"p1b\r2024-12-31\r", lambda output: b"Unearned" in output)
     press(terminal, b"o", lambda output: b"Receives" in output)
-    press(terminal, b"sZed\r7\r", lambda _: len(saved_table()["entries"]) == 2 * GRANTS + ROUNDS + 2)
+    press(terminal, b"sZed\r7\r", lambda _: len(saved_table("large.json")["entries"]) == ENTRIES + 1)
+    press(terminal, f"c{copy}\r".encode(), lambda output: b"Saved a copy" in output)
+    assert saved_table(copy) == saved_table("large.json")
+    press(terminal, b"u", lambda _: len(saved_table(copy)["entries"]) == ENTRIES)
 finally:
     program.kill()
     program.wait()
 
-assert saved_table()["sale"] == {"price": 1_000_000_000, "date": "2024-12-31"}
+assert len(saved_table("large.json")["entries"]) == ENTRIES + 1
+assert saved_table("large.json")["sale"] == {"price": 1_000_000_000, "date": "2024-12-31"}
