@@ -64,6 +64,11 @@ spec fn App.is_at(self, version: Version) -> Bool {
     and @sale_day == version.sale_day
 }
 
+// The same table, with the same changes to undo.
+pub spec fn App.has_same_work(self, other: App) -> Bool {
+  @is_at(other.version()) and identical(@earlier_versions, other.earlier_versions)
+}
+
 pub fn App.new(version: Version, today: Date) -> App {
   claim result.is_at(version) and not result.has_unsaved_changes
 

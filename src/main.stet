@@ -32,6 +32,7 @@ type State { app: App, file: TableFile }
 
 fn State.save_changes(edit self) {
   claim if succeeds { not @app.has_unsaved_changes }
+  claim identical(@file.path, old @file.path)
   claim before App.mark_saved(marked) {
     last TableFile.save(_, version) returned _ and identical(version, marked.version())
   }
@@ -42,8 +43,22 @@ fn State.save_changes(edit self) {
 }
 
 fn State.move_to_copy(edit self, path: Path) {
+  // Later saves go to the copy if it was written, and otherwise to the same file as before.
+  claim identical(@file.path, if succeeds { path } else { old @file.path })
+  claim if succeeds { TableFile.save_copy returned _ }
+
+  // The old file gets its last save first, and the copy is of the table as it stands.
+  claim before TableFile.save_copy(_, _, version) {
+    State.save_changes called and identical(version, (old @app).version())
+  }
+
+  // It isn't a change, so there's nothing more to undo, and nothing less.
+  claim @app.has_same_work(old @app)
+
+  // The table only counts as saved once it's in one file or the other.
   claim before App.mark_saved(marked) {
-    last TableFile.save_copy(_, _, version) returned _ and identical(version, marked.version())
+    (last TableFile.save(_, kept) returned _ and identical(kept, marked.version()))
+      or (last TableFile.save_copy(_, _, copied) returned _ and identical(copied, marked.version()))
   }
 
   // The old file keeps the table as it stands. If it can't, a copy is needed all the more.

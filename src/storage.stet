@@ -15,7 +15,7 @@ Saved is Json { is_saved = true }
 pub data Failure { message: Text }
 
 pub type TableFile {
-  path: Path,
+  pub readonly path: Path,
   // What the file may hold if nobody else has changed it. There can be several, since a save that
   // reports a failure may still have happened.
   own_contents: List<Frozen<List<u8>>>,
@@ -52,6 +52,11 @@ pub fn TableFile.name(self) -> Text {
 pub fn TableFile.save(edit self, version: Version) {
   claim if succeeds { io.update returned _ }
 
+  // No other file is written, such as the one that this is a copy of.
+  claim never uses files except [io.update]
+  claim before io.update(written) { identical(written, old @path) }
+  claim identical(@path, old @path)
+
   contents = contents_for(version)
   @own_contents.push_unique(contents)
   io.update(@path, wait: longest_wait, found => {
@@ -70,6 +75,11 @@ pub fn TableFile.save(edit self, version: Version) {
 // Writes a new file, and returns it. Whatever has that name already may be another offer, so it's
 // never replaced.
 pub fn TableFile.save_copy(edit self, path: Path, version: Version) -> TableFile {
+  claim never uses files except [files.read, io.save_new]
+  claim before io.save_new(written) { identical(written, path) }
+  claim if succeeds { io.save_new returned _ and identical(result.path, path) }
+  claim identical(@path, old @path)
+
   @refuse_own_path(path)
   contents = contents_for(version)
   @own_contents.push_unique(contents)  // The path may yet turn out to be this file's.
