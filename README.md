@@ -32,12 +32,15 @@ In an empty table, press `e` for the example above. Then press `p`, type `15m` a
 | Enter | Edits the selected round or entry, or the sale |
 | `o` | In the sale, shows the selected owner's grants, until Esc |
 | `d` | Deletes the selected entry from the list |
+| `c` | Saves a copy of the table, and goes on in the copy |
 | `u` | Undoes a change |
 | `q` | Quits |
 
 Numbers can be typed as `2,500,000`, `2500k` or `2.5m`, and dates as `2026-03-31`.
 
 Changes are saved as you make them. If a save fails, or finds that another program has changed the file, the screen says so, and the table is printed when you quit. The file is only checked when there's a change to save.
+
+To try another offer, press `c` and name a new file. Changes are then saved there, and the file that you came from keeps the table as it was. The line with the tabs names the file that you're in. A copy never replaces a file, so a name that's taken is refused.
 
 ## How it counts
 - **Shares** are owned outright from the start. **Options** are earned monthly, after a cliff, and may have an exercise price. The grid counts them all, earned or not, and the line under it gives their owner's worth after exercise costs too.
@@ -72,8 +75,10 @@ NOTES.md has the finer rules.
 
 **Your work**
 - Adding, replacing or deleting an entry does just that, and keeps all the others. It's refused only if an entry then couldn't take effect.
-- Every change can be undone, and counts as unsaved until a save of the current table has succeeded. Nothing but that save writes a file.
+- Every change can be undone, and counts as unsaved until a save of the current table has succeeded, in its file or in a copy. Nothing else writes a file.
 - A save succeeds only if its write did, and one is tried for any unsaved change when the screen closes.
+- A save writes only the file that you're working in. Once a copy is written that's the copy, and if it fails it's the same file as before. Telling that two names lead to one file is only tested.
+- A copy is only written as a new file, after a last try at saving the old one. Writing it changes neither the table nor what there is to undo. That it opens with the same table is only tested.
 
 ## Where the proofs stop
 - They start at an entry or a sale, and end at the numbers that a screen is given. Reading what's typed, acting on the selected row, asking for the table on the sale's date or for a grant's break-even price, and drawing the numbers are only tested.
@@ -82,5 +87,5 @@ NOTES.md has the finer rules.
 
 ## What's only tested
 - **Against a slow model,** exactly, on companies whose entries share days and names: who gets an odd cent, which entry a refusal names, and every cell of the grid and the payouts, including percentages and values on paper. So are each grant's cost and proceeds under `o`, and the count of options that receive nothing. The price above which the investors' percentage wins is tested to within its rounding.
-- **On a simulated machine:** that the file holds what was entered after edits, undo and kills, that a failing disk leaves the old table or the new one, that another copy's work isn't overwritten, and that a table that can't be saved is reported and printed.
-- **On examples and generated values:** reading what's typed, reading a file back, the list of entries, moving a sale by months, the explanations under the tables, an owner's worth after exercise costs, keeping Total in sight, long names and small screens.
+- **On a simulated machine:** that each file holds what was entered after edits, undo, copies and kills, that a failing disk leaves the old table or the new one, that another running program's work isn't overwritten, and that a table that can't be saved is reported and printed. A copy is tested to be whole or absent, to be refused for a name that's taken or leads to the current file, and to leave the tab and the selection alone.
+- **On examples and generated values:** reading what's typed, reading a file back, the list of entries, moving a sale by months, the explanations under the tables, an owner's worth after exercise costs, keeping Total in sight, the file's name by the tabs, long names and small screens.
