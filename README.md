@@ -55,9 +55,9 @@ NOTES.md has the finer rules.
 - Each owner has exactly the common shares, grants and investment that were entered in their name. An entry changes nobody else's holding, and takes nothing from its owner.
 - A grant comes out of the reserve while that lasts.
 - A round's investor gets every whole share that the money buys, and no more. The reserve is at least its required percentage, and is topped up only as far as to be worth that part of the post-money valuation.
-- An entry is accepted unless a total, such as the cost of exercising every option, would be too large to count, or it's a round that has no owners before it, leaves them nothing or buys less than one share.
+- An entry is refused if a total, such as the cost of exercising every option, would be too large to count. A round is also refused if it has no owners before it, leaves them nothing or buys less than one share. Any other entry is accepted.
 - Entries take effect in date order, with a day's rounds before its grants. None is lost or repeated, and those that tie keep their order.
-- The table is kept at the start, after each round and after the last entry. A sale's table has just the entries up to its date, and is the same as the grid's wherever they have the same entries.
+- The grid's columns are the holdings before the first round, after each round and after the last entry. The table on a sale's date has just the entries up to that day, and agrees with any column that has the same entries.
 
 **Options**
 - None is earned before the cliff, and all are by the end. In between, the number is the grant's part for the whole months served, rounded down. An earned option stays earned.
@@ -67,21 +67,24 @@ NOTES.md has the finer rules.
 - The investors together get the greater of their money back, as far as the price covers it, and what their shares would receive as common ones, rounded down to a cent. They never get both, and the choice that's reported is the one that was paid.
 - Each investor's part of the refund, or of the percentage, is in proportion, to within a cent.
 - The share value is the lowest that pays out all the rest. To within a cent, each owner gets that for each common share, and that less its grant's exercise price for each earned option that gains by it. Unearned and ungranted options have no part in it.
-- An option never costs its owner anything, and one that gains nothing doesn't earn them an odd cent.
-- With no exercise prices, the percentage and the rest are in proportion to the shares and earned options, to within a cent.
-- The break-even price that's worked out for a grant is exact: the share value is above its exercise price in any sale for more, and in no other.
+- An option whose exercise price isn't below the share value adds nothing to its owner's payout, and takes nothing off it. But granting options can change the investors' choice, and so lower an investor's payout, even if the options are theirs.
+- With no exercise prices, the investors' percentage and each owner's part of the rest are in proportion to the shares and earned options, to within a cent.
+- The sale price above which a grant's earned options receive something is exact, until it's rounded to a dollar for the screen. A fraction of a cent counts as something.
 - Each owner's unearned count is their options less those earned. Someone who has only unearned options gets nothing.
 - Any table can be settled at any price without a crash, unless nobody has a share or an earned option, when the sale is refused.
 
 **Your work**
 - Adding, replacing or deleting an entry does just that, and keeps all the others. It's refused only if an entry then couldn't take effect.
-- Every change can be undone, and counts as unsaved until a save of the current table has succeeded, in its file or in a copy. Nothing else writes a file.
-- A save succeeds only if its write did, and one is tried for any unsaved change when the screen closes.
-- A save writes only the file that you're working in. Once a copy is written that's the copy, and if it fails it's the same file as before. Telling that two names lead to one file is only tested.
-- A copy is only written as a new file, after a last try at saving the old one. Writing it changes neither the table nor what there is to undo. That it opens with the same table is only tested.
+- Every change since the program started can be undone.
+- A change counts as unsaved until a save or a copy has succeeded, and those succeed only if their write did. Nothing else writes a file.
+- Any unsaved change gets a last try at being saved when the screen closes, and before a copy is made.
+- A save writes only the file that you're working in. A copy that succeeds becomes that file, and one that fails leaves you where you were.
+- A copy is only written as a new file. Writing it changes neither the table nor what there is to undo.
 
 ## Where the proofs stop
-- They start at an entry or a sale, and end at the numbers that a screen is given. Reading what's typed, acting on the selected row, asking for the table on the sale's date or for a grant's break-even price, and drawing the numbers are only tested.
+- They start at an entry or a sale, and end at the numbers that a screen is given. Reading what's typed, acting on the selected row, asking for the table on the sale's date or for the sale price that a grant needs, and drawing the numbers are only tested.
+- They don't cover what's in a file. That a saved file or a copy opens with the same table is only tested, and so is saving changes as you make them.
+- They cover only part of the rule that working in a copy never changes the file that it came from. Making the copy before the next key is read, staying in it, and telling that two names lead to one file are only tested.
 - They take Stet's libraries as given, including the calendar and which names are one owner.
 - They cover calculations that finish. Pricing a round, earning options and settling a sale are also proved never to crash. Elsewhere, overflow and indexes are checked at run time.
 
