@@ -6,22 +6,22 @@ import ./sessions { press, screen_of, select, start_on, tabs_of }
 
 const sell_for_15m = "p{clear}15m\r"
 
-fn value_series_a_at_32m() -> Text { "{select(5)}\r{down}{down}{clear}32m\r" }
+pub fn value_series_a_at(valuation: Str) -> Text { "{select(5)}\r{down}{down}{clear}{valuation}\r" }
 
 // The example, sold for $50m.
-fn start_first() -> HostProcess {
+pub fn start_first() -> HostProcess {
   program = start_on("first.json")
   press(program, "ep50m\r2027-01-08\r")
   program
 }
 
-fn quit(program: HostProcess) {
+pub fn quit(program: HostProcess) {
   press(program, "q")
   expect program.exit_code() == 0
 }
 
 // Whether the file opens with this in the owner's row, on the screen that has that key.
-fn opens_with(file: Str, key: Str, owner: Str, cell: Str) -> Bool {
+pub fn opens_with(file: Str, key: Str, owner: Str, cell: Str) -> Bool {
   program = start_on(file)
   press(program, key)
   screen = screen_of(program)
@@ -41,7 +41,7 @@ test "an offer is changed in a copy, and the first file keeps its own" with scen
     expect tabs_of(program).contains("second.json") and not tabs_of(program).contains("first")
     expect read_file("second.json") == read_file("first.json")
 
-    press(program, value_series_a_at_32m())
+    press(program, value_series_a_at("32m"))
     quit(program)
     expect opens_with("second.json", "1", "Ada", "29.82%")
     expect opens_with("second.json", "3", "Ada", "$17,211,921.70")
@@ -55,7 +55,7 @@ test "a change from before the copy is in the first file, and is undone in the c
     with scenarios {
   scenarios.run(main.main, autostart: false, () => {
     program = start_first()
-    press(program, "{value_series_a_at_32m()}csecond.json\ruq")
+    press(program, "{value_series_a_at("32m")}csecond.json\ruq")
     expect program.exit_code() == 0
     expect opens_with("first.json", "3", "Ada", "$17,211,921.70")
     expect opens_with("second.json", "3", "Ada", "$15,927,945.80")
