@@ -187,3 +187,104 @@ test "on a failing disk, a copy is whole or absent, and one that succeeded lasts
   for index in saved { expect open("u.json").1 == sold_for(index) }
   if io.exists("u.json") { expect [sold_for(0), sold_for(1)].has(open("u.json").1) }
 }
+
+// There are few tables, so that windows often save the same one.
+type Price = u8 where it <= 2
+type ChangeIndex = Int where 0 <= it <= 9
+type WindowIndex = Int where 0 <= it <= 2
+
+type Step =
+  | save(Price)
+  | save_on_full_disk(Price)
+  | save_on_failing_disk(Price, ChangeIndex)
+  | save_out_of_reach(Price)
+  | copy_to_taken_name(Price)
+  | reopen
+  | remove
+
+type Steps = List<(WindowIndex, Step)> where it.size <= 24
+
+// `seen` is the table that the window opened, or last saved.
+data Window { file: TableFile, seen: Version?, has_found_change: Bool = false }
+
+fn table_in_file() -> Version? {
+  if io.exists("t.json") { open("t.json").1 } else { none }
+}
+
+fn Window.new() -> Window { Window { file: open("t.json").0, seen: table_in_file() } }
+
+// Returns whether the save succeeded. If the disk is at fault, it may take effect and still fail.
+fn Window.check_save(edit self, price: Price) -> Bool {
+  before = table_in_file()
+  may_write = not @has_found_change and (before is none or before == @seen)
+  var problem: Text? = none
+  @file.save(sold_for(price)) catch Failure(failure) { problem = failure.message }
+  Fs.failing_changes = []
+
+  after = table_in_file()
+  is_refused = problem == "another program has changed the file"
+  if may_write {
+    expect not is_refused
+      and (after == sold_for(price) or (after == before and problem is not none))
+    if after is not none { @seen = after }
+  } else {
+    expect problem is not none and after == before
+    @has_found_change = @has_found_change or is_refused
+  }
+
+  problem is none
+}
+
+fn Window.check_step(edit self, step: Step) {
+  match step {
+    :save(price) => expect @check_save(price) or @has_found_change
+    :save_on_full_disk(price) => {
+      free_bytes = replace(edit Fs.free_bytes, 0)
+      _ = @check_save(price)
+      Fs.free_bytes = free_bytes
+    }
+    :save_on_failing_disk(price, failing) => {
+      Fs.failing_changes = [failing]
+      _ = @check_save(price)
+    }
+    :save_out_of_reach(price) => {
+      Fs.denied = ["t.json"]
+      expect @file.save(sold_for(price)) fails Failure { .. }
+      Fs.denied = []
+    }
+    :copy_to_taken_name(price) => expect @file.save_copy("taken", sold_for(price)) fails Failure {
+      ..,
+    }
+    :reopen => self = Window()
+    :remove => io.remove("t.json")
+  }
+}
+
+test "a window saves until it finds a table that it hasn't seen, and never again" (steps: Steps) {
+  run_as_written()
+  io.save("taken", "")
+  var windows = [Window(), Window(), Window()]
+  for (at, step) in steps { windows[at].check_step(step) }
+}
+
+test "a table that a window failed to write isn't taken for its own when another saves it" {
+  io.save("taken", "")
+  var mine = Window()
+  mine.check_step(:save(0))
+  var theirs = Window()
+  mine.check_step(each(Step.save_on_full_disk(1), :save_out_of_reach(1), :copy_to_taken_name(1)))
+  theirs.check_step(:save(1))
+  mine.check_step(:save(0))
+}
+
+test "after a save fails at any point, a window knows its own table from another's" {
+  var mine = Window()
+  mine.check_step(:save(0))
+  mine.check_step(:save_on_failing_disk(1, each(0..=9)))
+  if each(false, true) {
+    var theirs = Window()
+    theirs.check_step(:save(each(0, 1)))
+  }
+
+  mine.check_step(:save(2))
+}
