@@ -14,6 +14,7 @@
 8. With every exercise price zero, an earned option is paid just like a common share, in proportion.
 9. A copy opens with the same entries and sale, and so the same stakes and payouts.
 10. Editing or undoing in a copy never changes the file that it came from.
+11. A window never overwrites a change that another window saved and it hasn't seen.
 
 ## Other rules
 - A round has one investor, and its valuation is pre-money.
@@ -47,6 +48,8 @@
 - A sale that's moved by months keeps its day, or takes the last day of a shorter month. Only the date that's shown is saved.
 - Undo covers entries and the sale, back to when the program started. Making a copy isn't a change to undo, and earlier changes are then undone in the copy.
 - The file is checked only when there's a change to save.
+- Another program has changed the file if it holds anything but what this window opened or last wrote, even the table that's about to be saved. A file that has gone, or was changed and put back before this window looked, is saved as usual.
+- A save that reports a failure is read back, since it may have taken effect. If it did, but can't be read back, it's later taken for another program's change.
 - A file that isn't a valid table is left alone, and the program exits with 1.
 - A copy's name is read like the one on the command line, less the spaces around it. So it starts from the folder that the program was started in, may lead anywhere, and can't be just `-`. No ending is added, and no folder is created.
 - A copy is refused if its name is blank, is taken, or leads to the file that I'm working in, even before that exists. The form then says why and keeps what was typed, and I'm still in the same file.

@@ -38,7 +38,7 @@ In an empty table, press `e` for the example above. Then press `p`, type `15m` a
 
 Numbers can be typed as `2,500,000`, `2500k` or `2.5m`, and dates as `2026-03-31`.
 
-Changes are saved as you make them. If a save fails, or finds that another program has changed the file, the screen says so, and the table is printed when you quit. The file is only checked when there's a change to save.
+Changes are saved as you make them. If a save fails, the screen says "Not saved" until a later try works. If it finds that another program has changed the file, that window never writes the file again, whatever it later holds, and you can keep your table by making a copy. A table that's still unsaved when you quit is printed, and the program exits with 1. The file is only checked when there's a change to save.
 
 To try another offer, press `c` and name a new file. Changes are then saved there, and the file that you came from keeps the table as it was. The line with the tabs names the file that you're in. A copy never replaces a file, so a name that's taken is refused.
 

@@ -2,7 +2,7 @@
 import random
 import time
 import extra/tui
-import server/scenarios { HostProcess, read_file, start_command, wait, write_file }
+import server/scenarios { HostProcess, main_host, read_file, start_command, wait, write_file }
 import ./amounts { Usd }
 import ./app { Version }
 import ./cases { random_entry }
@@ -62,12 +62,11 @@ test "a save is tried again until it works, and then the warning goes" with scen
   scenarios.run(main.main, autostart: false, () => {
     program = start_copy()
     press(program, "sAda\r100\r")
-    own = read_file("offer.json") else panic("it didn't save")
-    write_file("offer.json", "someone else's")
+    free_bytes = main_host().edit_disk(disk => replace(edit disk.free_bytes, 0))
     press(program, "sBen\r50\r")
     expect screen_of(program).contains("Not saved")
 
-    write_file("offer.json", own)
+    main_host().edit_disk(disk => { disk.free_bytes = free_bytes })
     wait(1s)
     expect not screen_of(program).contains("Not saved")
     expect read_file("offer.json")?.contains("Ben") == true

@@ -14,19 +14,27 @@ Saved is Json { is_saved = true }
 
 pub data Failure { message: Text }
 
+const changed_by_another = Failure { message: "another program has changed the file" }
+const own_path = Failure { message: "that's the file that you're working in" }
+
 pub type TableFile {
   pub readonly path: Path,
-  // What the file may hold if nobody else has changed it. There can be several, since a save that
-  // reports a failure may still have happened.
-  own_contents: List<Frozen<List<u8>>>,
+  // What this program opened, or last wrote. It's none if the file was never created. A table that
+  // it only tried to write doesn't count, since another program may save the very same one.
+  own_contents: Frozen<List<u8>>?,
+  // Whether a save has found anything else there.
+  is_taken_over: Bool = false,
 }
+  claim every method {
+    if old @is_taken_over { @is_taken_over }
+  }
 
 // A file that's missing holds an empty table, and isn't created until the first save.
 pub fn open(path: Path) -> (TableFile, Version) {
   contents = io.read(path) catch e {
     if e.reason is not :missing { fail Failure { message: "{e}" } }
     return (
-      TableFile { path, own_contents: [] },
+      TableFile { path, own_contents: none },
       Version { history: Frozen.of(History.empty()), sale: none },
     )
   }
@@ -40,7 +48,7 @@ pub fn open(path: Path) -> (TableFile, Version) {
     fail Failure { message: "that file doesn't hold a valid table: {reason}" }
   }
 
-  (TableFile { path, own_contents: [Frozen.of(contents)] }, version)
+  (TableFile { path, own_contents: Frozen.of(contents) }, version)
 }
 
 // The name to show, without its folders.
@@ -48,28 +56,41 @@ pub fn TableFile.name(self) -> Text {
   if @path.name() is some(last) { last.bytes.utf8_lossy() } else { @path.display() }
 }
 
-// Refuses to overwrite what someone else has put in the file.
+// Refuses to overwrite what someone else has put in the file, and from then on refuses every time.
 pub fn TableFile.save(edit self, version: Version) {
   claim if succeeds { io.update returned _ }
+  claim if old @is_taken_over { fails and io.update never called }
 
   // No other file is written, such as the one that this is a copy of.
-  claim never uses files except [io.update]
+  claim never uses files except [files.read, io.update]
   claim before io.update(written) { identical(written, old @path) }
   claim identical(@path, old @path)
 
+  if @is_taken_over { fail changed_by_another }
   contents = contents_for(version)
-  @own_contents.push_unique(contents)
+  var has_begun = false
   io.update(@path, wait: longest_wait, found => {
-    if found is some(bytes) and not @own_contents.any(own => own[..] == bytes) {
-      fail Failure { message: "another program has changed the file" }
+    if found is some(bytes) and not @is_own(bytes) { fail changed_by_another }
+    has_begun = true
+    copy contents[..]
+  }) catch e {
+    io.Error(problem) = e else {
+      @is_taken_over = true
+      fail changed_by_another
     }
 
-    copy contents[..]
-  }) catch io.Error(e) {
-    fail Failure { message: "{e}" }
+    // A save that reports a failure may still have happened.
+    if has_begun and @holds(contents[..]) { @own_contents = contents }
+    fail Failure { message: "{problem}" }
   }
 
-  @own_contents = [contents]
+  @own_contents = contents
+}
+
+fn TableFile.is_own(self, bytes: [u8]) -> Bool { @own_contents is some(own) and own[..] == bytes }
+
+fn TableFile.holds(self, bytes: [u8]) -> Bool {
+  (io.read(@path) == bytes) catch _ { false }
 }
 
 // Writes a new file, and returns it. Whatever has that name already may be another offer, so it's
@@ -80,9 +101,8 @@ pub fn TableFile.save_copy(edit self, path: Path, version: Version) -> TableFile
   claim if succeeds { io.save_new returned _ and identical(result.path, path) }
   claim identical(@path, old @path)
 
-  @refuse_own_path(path)
+  if @is_at(path) { fail own_path }
   contents = contents_for(version)
-  @own_contents.push_unique(contents)  // The path may yet turn out to be this file's.
   io.save_new(path, contents[..], wait: longest_wait) catch e {
     if e.reason is :exists {
       fail Failure { message: "that name is taken, so choose another" }
@@ -92,21 +112,21 @@ pub fn TableFile.save_copy(edit self, path: Path, version: Version) -> TableFile
   }
 
   // Some names only turn out to be one once the file exists, as on a disk that ignores case.
-  @refuse_own_path(path)
-  TableFile { path, own_contents: [contents] }
+  if @is_at(path) {
+    @own_contents = contents
+    fail own_path
+  }
+
+  TableFile { path, own_contents: contents }
 }
 
 // This file's name may be free, since it isn't created until the first save.
-fn TableFile.refuse_own_path(self, path: Path) {
+fn TableFile.is_at(self, path: Path) -> Bool {
   // A file that's out of reach mustn't prevent a copy, which is then the way to keep the work.
-  is_own = {
+  {
     io.is_same_file(@path, path) or (io.is_within(@path, path) and io.is_within(path, @path))
   } catch _ {
     false
-  }
-
-  if is_own {
-    fail Failure { message: "that's the file that you're working in" }
   }
 }
 

@@ -100,8 +100,21 @@ test "on a failing disk too, a save that succeeded isn't overwritten by another 
 test "a failed save leaves the old table or the new one, and doesn't block the next" {
   var file = open("t.json").0
   file.save(sold_for(1))
+  earlier_reads = Fs.read.calls.size
   simulate(() => file.save(sold_for(2)) catch Failure(_) {})
-  if each(false, true) { Disk.restart(Sim.below(9)) }
+
+  // A table that the program couldn't read back may as well be another's, so it has to stay.
+  has_read_failed = Fs.read.calls[earlier_reads..].any(call => call.result is not some(:ok(_)))
+  if has_read_failed and open("t.json").1 == sold_for(2) {
+    expect file.save(sold_for(3)) fails changed_by_another
+    return
+  }
+
+  if each(false, true) {
+    Disk.restart(Sim.below(9))
+    file = open("t.json").0  // No program outlives a power cut.
+  }
+
   expect [sold_for(1), sold_for(2)].has(open("t.json").1)
 
   file.save(sold_for(3))
