@@ -29,6 +29,36 @@ test "an exercise price that can't be read is refused at its field, and kept the
   expect user.session.focused_name() == "exercise_price" and user.entries().is_empty()
 }
 
+test "a number that could be misread is refused at its field, and kept there" {
+  (keys, field, shown) = each(
+    ("gDana\r100000\r2020-01-01\r48m\r12\r\r", "months", "Months to earn 48m"),
+    ("gDana\r100000\r2020-01-01\r48\r0.012k\r\r", "cliff", "Cliff 0.012k"),
+    ("gDana\r100.000\r2020-01-01\r48\r12\r\r", "options", "Options 100.000"),
+    ("sBen\r900.000\r", "shares", "Shares 900.000"),
+    ("rSeed\rFund\r800.000\r500k\r\r\r", "valuation", "Pre-money valuation 800.000"),
+    ("rSeed\rFund\r800k\r500.000\r\r\r", "investment", "Investment 500.000"),
+    ("p12.500\r\r", "price", "Sale price 12.500"),
+  )
+  var user = Driver([shares_for("Ada", 900_000)])
+  screen = user.press(keys)
+  expect user.entries().size == 1 and user.state.sale is none
+  expect screen.contains(shown) and user.session.focused_name() == field
+  expect screen.contains(
+    if field is "months" | "cliff" {
+      "Leave out k, m and b."
+    } else {
+      "Write thousands with a comma, not a point."
+    }
+  )
+}
+
+test "three digits after a point are read before a suffix, and in an exercise price" {
+  var user = Driver([shares_for("Ada", 900_000)])
+  _ = user.press("gDana\r0.100m\r2020-01-01\r48\r12\r1.000\r")
+  screen = user.press("p10,000,000.00\r2027-01-08\r")
+  expect screen.contains(" $910,000.00 ") and screen.contains(" $9,090,000.00 ")
+}
+
 test "a grant that would cost too much to count is refused" {
   var user = Driver([])
   expect user.press("gCy\r1b\r\r\r\r1,000,000,000\r").contains("too large")
