@@ -58,3 +58,82 @@ test "that's so of any entry, apart from the spaces around its names" (entry: En
 test "opening any sale and saving it changes nothing" (current: Sale) {
   expect Form.for_sale(current, today).answer() == :sale(current)
 }
+
+// What the field's text is read as, in ten-thousandths, or none if the field is refused.
+fn number_in(field: Field, text: Str) -> Int? {
+  var form = match field {
+    :shares => filled(:shares, today, ["Ada", "1"])
+    :price => filled(:sale, today, ["1", ""])
+    :valuation | :investment | :reserve => filled(:round, today, ["A", "B", "1", "1", "", ""])
+    else => filled(:grant, today, ["Cy", "1", "", "{Int.max_value()}", "0", ""])
+  }
+
+  form.typed[field] = text
+  answer = form.answer() catch invalid {
+    expect invalid.field == field
+    return none
+  }
+
+  match (field, answer) {
+    (:shares, :entry(:shares(shares))) => shares.count * 10_000
+    (:options, :entry(:grant(grant))) => grant.options * 10_000
+    (:months, :entry(:grant(grant))) => grant.schedule.months * 10_000
+    (:cliff, :entry(:grant(grant))) => grant.schedule.cliff_months * 10_000
+    (:exercise_price, :entry(:grant(grant))) => grant.exercise_price.units
+    (:valuation, :entry(:round(round))) => round.terms.valuation.units * 100
+    (:investment, :entry(:round(round))) => round.terms.investment.units * 100
+    (:reserve, :entry(:round(round))) => round.terms.reserve.units * 100
+    (:price, :sale(sale)) => sale.price.units * 100
+    else => panic("{field.name} isn't a number")
+  }
+}
+
+type Whole = Int where 1 <= it <= 99_999
+type Digit = Int where 0 <= it <= 9
+
+test "each field reads a number exactly, or refuses it just as README.md says" (
+  whole: Whole,
+  digit: Digit,
+  has_commas: Bool,
+) {
+  suffixes = [("", 1), ("k", 1000), ("M", 1_000_000), ("b", 1_000_000_000)]
+  for (suffix, scale) in suffixes {
+    for places in 0..=5 {
+      var text = if has_commas { whole.with_commas() } else { "{whole}" }, exact = whole * 10_000
+      if places > 0 {
+        text += ".{digit}{"0".repeat(places - 1)}"
+        exact += digit * 1000
+      }
+
+      text += suffix
+      exact *= scale
+      is_whole = exact % 10_000 == 0
+      is_clear = places != 3 or scale > 1
+      for (field, is_read) in [
+        (Field.shares, is_whole and is_clear),
+        (Field.options, is_whole and is_clear),
+        (Field.months, is_whole and scale == 1),
+        (Field.cliff, is_whole and scale == 1),
+        (Field.valuation, is_clear),
+        (Field.investment, is_clear),
+        (Field.price, is_clear),
+        (Field.exercise_price, true),
+        (Field.reserve, scale == 1 and exact <= 100 * 10_000),
+      ] {
+        expect number_in(field, text) == if is_read { exact } else { none }
+      }
+    }
+  }
+}
+
+test "no count or amount with points between its thousands is taken for another" (
+  thousands: Whole,
+  hundreds: Digit,
+) {
+  meant = thousands * 1000 + hundreds * 100
+  for field in [Field.shares, :options, :valuation, :investment, :price] {
+    if number_in(field, meant.with_commas().replace(",", ".")) is some(number) {
+      expect number == meant * 10_000
+    }
+  }
+}
