@@ -36,7 +36,9 @@ In an empty table, press `e` for the example above. Then press `p`, type `15m` a
 | `u` | Undoes a change |
 | `q` | Quits |
 
-Numbers can be typed as `2,500,000`, `2500k` or `2.5m`, and dates as `2026-03-31`.
+Numbers can be typed as `2,500,000`, `2500k` or `2.5m`, and dates as `2026-03-31`. Some are refused, since they could be misread:
+- Months and cliffs take no `k`, `m` or `b`, so type `48` and not `48m`. Nor does a reserve.
+- Shares, options, valuations, investments and sale prices can't have exactly three digits after the point, unless `k`, `m` or `b` follows. So `100.000` is refused, while `100,000`, `100.00` and `0.100m` are read. An exercise price or a reserve can have three.
 
 Changes are saved as you make them. If a save fails, the screen says "Not saved" until a later try works. If it finds that another program has changed the file, that window never writes the file again, whatever it later holds, and you can keep your table by making a copy. A table that's still unsaved when you quit is printed, and the program exits with 1. The file is only checked when there's a change to save.
 

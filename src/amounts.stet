@@ -18,6 +18,7 @@ pub type Percent = Hundredths where 0 <= it <= 100
 
 // Reads an amount such as "$1,250.50" or "2.5m".
 pub fn parse_money(text: Str) -> Money? {
+  if may_show_thousands(text) { return none }
   Money.of(Usd.units(try parse_units(text.trim_prefix("$"), places: 2)))
 }
 
@@ -27,7 +28,20 @@ pub fn parse_exercise_price(text: Str) -> ExercisePrice? {
 }
 
 // Reads a count such as "40,000" or "1.5m".
-pub fn parse_count(text: Str) -> Count? { parse_units(text, places: 0) }
+pub fn parse_count(text: Str) -> Count? {
+  if may_show_thousands(text) { return none }
+  parse_units(text, places: 0)
+}
+
+// Months take no suffix, since "48m" is how people write 48 of them.
+pub fn parse_months(text: Str) -> Count? { parse_decimal(text, places: 0) }
+
+// In much of the world, "100.000" is a hundred thousand.
+pub fn may_show_thousands(text: Str) -> Bool {
+  text.cut_last('.').1 is some(digits)
+    and digits.size == 3
+    and digits.bytes.all(byte => byte.is_digit())
+}
 
 // Reads a percentage such as "12.5" or "10%".
 pub fn parse_percent(text: Str) -> Percent? {

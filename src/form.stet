@@ -2,8 +2,8 @@
 import time { Date }
 import unicode
 import ./amounts {
-  Count, PositiveCount, PositiveMoney, dollars, parse_count, parse_exercise_price, parse_money,
-  parse_percent, percent, short_fine_dollars,
+  Count, Money, PositiveCount, PositiveMoney, dollars, may_show_thousands, parse_count,
+  parse_exercise_price, parse_money, parse_months, parse_percent, percent, short_fine_dollars,
 }
 import ./entries { Entry, Grant, Name, Round, Shares }
 import ./pricing { Terms }
@@ -48,6 +48,10 @@ fn Kind.fields(self) -> List<Field> {
 pub data Invalid { field: Field, message: Text }
 
 fn Field.invalid(self) -> Invalid { Invalid { field: self, message: "Enter {@expected}." } }
+
+fn Invalid.with_hint(self, hint: Str) -> Invalid {
+  Invalid { ..self, message: "{@message}\n{hint}" }
+}
 
 pub data Form {
   kind: Kind,
@@ -142,10 +146,7 @@ fn Form.round(self) -> Round {
   Round { name: @name(:round_name), investor: @name(:investor), terms: @terms(), date: @date() }
 }
 
-fn Form.sale(self) -> Sale {
-  price = parse_money(@text_in(:price)) else fail Field.price.invalid()
-  Sale { price, date: @date() }
-}
+fn Form.sale(self) -> Sale { Sale { price: @money(:price), date: @date() } }
 
 // The command line doesn't take a lone dash for a file either.
 fn Form.file(self) -> Name {
@@ -159,8 +160,8 @@ fn Form.file(self) -> Name {
 
 fn Form.schedule(self) -> Schedule {
   start = @date()
-  months = @count(:months)
-  cliff_months = @count(:cliff)
+  months = @months(:months)
+  cliff_months = @months(:cliff)
   if cliff_months > months {
     fail Invalid { field: :cliff, message: "The cliff can't be longer than the months to earn." }
   }
@@ -185,15 +186,24 @@ fn Form.name(self, field: Field) -> Name { Name.of(@text_in(field)) else fail fi
 
 fn Form.date(self) -> Date { Date.parse(@text_in(:date)) else fail Field.date.invalid() }
 
-fn Form.count(self, field: Field) -> Count {
-  parse_count(@text_in(field)) else fail field.invalid()
+fn Form.months(self, field: Field) -> Count {
+  parse_months(@text_in(field)) else fail field.invalid().with_hint("Leave out k, m and b.")
 }
 
 fn Form.positive_count(self, field: Field) -> PositiveCount {
-  PositiveCount.of(@count(field)) else fail field.invalid()
+  count = parse_count(@text_in(field)) else fail @invalid_amount(field)
+  PositiveCount.of(count) else fail field.invalid()
+}
+
+fn Form.money(self, field: Field) -> Money {
+  parse_money(@text_in(field)) else fail @invalid_amount(field)
 }
 
 fn Form.positive_money(self, field: Field) -> PositiveMoney {
-  amount = parse_money(@text_in(field)) else fail field.invalid()
-  PositiveMoney.of(amount) else fail field.invalid()
+  PositiveMoney.of(@money(field)) else fail field.invalid()
+}
+
+fn Form.invalid_amount(self, field: Field) -> Invalid {
+  if not may_show_thousands(@text_in(field)) { return field.invalid() }
+  field.invalid().with_hint("Write thousands with a comma, not a point.")
 }

@@ -132,8 +132,7 @@ test "no count or amount with points between its thousands is taken for another"
 ) {
   meant = thousands * 1000 + hundreds * 100
   for field in [Field.shares, :options, :valuation, :investment, :price] {
-    if number_in(field, meant.with_commas().replace(",", ".")) is some(number) {
-      expect number == meant * 10_000
-    }
+    number = number_in(field, meant.with_commas().replace(",", "."))
+    expect number is none or number == meant * 10_000
   }
 }
