@@ -1,4 +1,5 @@
 // These tests save copies of a table, with the whole program on a simulated machine.
+import file_details
 import server/scenarios { HostProcess, main_host, read_file, wait, write_file }
 import ./driver { clear, down, escape, left }
 import ./main
@@ -74,6 +75,32 @@ test "a copy can be copied" with scenarios {
   })
 }
 
+fn set_mode(file: Str, mode: Int) {
+  main_host().edit_disk(disk => with Fs, Disk, FileInfo, FileControl = edit disk {
+    file_details.chmod("./{file}", mode)
+  })
+}
+
+fn mode_of(file: Str) -> Int? {
+  main_host().edit_disk(disk => with Fs, Disk, FileInfo, FileControl = edit disk {
+    file_details.metadata("./{file}", follow: true)?.mode
+  })
+}
+
+test "copies of a private table are private, and those of a public one aren't" with scenarios {
+  scenarios.run(main.main, autostart: false, () => {
+    (mode, mode_of_copies) = each((0o600, 0o600), (0o640, 0o600), (0o644, 0o644))
+    program = start_first()
+    set_mode("first.json", mode)
+    press(program, "csecond.json\r")
+    press(program, sell_for_15m)
+    press(program, "cthird.json\r")
+    quit(program)
+    expect mode_of("second.json") == mode_of_copies and mode_of("third.json") == mode_of_copies
+    expect mode_of("first.json") == mode
+  })
+}
+
 test "a copy goes in the folder that's named, and is shown without it" with scenarios {
   scenarios.run(main.main, autostart: false, () => {
     main_host().edit_disk(disk => { disk.folders["offers"] = true })
@@ -110,7 +137,7 @@ test "an empty table is copied, and its own file still isn't created" with scena
     expect tabs_of(program).contains("captable.json")
     press(program, "cblank.json\r")
     quit(program)
-    expect file_names() == ["blank.json"]
+    expect file_names() == ["blank.json"] and mode_of("blank.json") == 0o644
     expect screen_of(start_on("blank.json")).contains("press e to explore an example")
   })
 }
