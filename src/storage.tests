@@ -301,3 +301,69 @@ test "after a save fails at any point, a window knows its own table from another
 
   mine.check_step(:save(2))
 }
+
+// The modes that a file's owner can read and write.
+type Mode = Int where 0o600 <= it <= 0o777
+
+fn mode_of(path: Path) -> Int? { file_details.metadata(path, follow: true)?.mode }
+
+// This includes the hidden files that a save writes first.
+fn files_open_to_others(take disk: FakeDisk) -> List<Text> {
+  with Fs, Disk, FileInfo, FileControl = edit disk {
+    Fs.denied = []
+    Fs.files.keys().filter(name => mode_of(system.any_path(name)) != 0o600)
+  }
+}
+
+type Mishap = nothing | removed | removed_and_saved_again | out_of_reach
+
+// `moment` counts the changes to the disk before it's looked at, partway through the work.
+fn check_copies_of(mode: Mode, mishap: Mishap, is_linked: Bool, moment: Int) {
+  run_as_written()
+  io.save("t.json", encode(sold_for(1)))
+  file_details.make_symlink("t.json", "link")
+  var file = open(if is_linked { "link" } else { "t.json" }).0
+  file_details.chmod("t.json", mode)
+  if mishap is :removed | :removed_and_saved_again { io.remove("t.json") }
+  if mishap is :out_of_reach { Fs.denied = ["t.json", "link"] }
+
+  Fs.snapshot_at = moment
+  if mishap is :removed_and_saved_again { file.save(sold_for(1)) }
+  var second = file.save_copy("u.json", sold_for(1))
+  second.save(sold_for(2))
+  _ = second.save_copy("v.json", sold_for(2))
+
+  is_public = mishap is :nothing and [0o400, 0o040, 0o004].all(bit => (mode & bit) != 0)
+  expected = if is_public { 0o644 } else { 0o600 }
+  expect mode_of("u.json") == expected and mode_of("v.json") == expected
+  if not is_public and Fs.has_snapshot() {
+    is_original = mishap is :nothing | :out_of_reach
+    expect files_open_to_others(Fs.at_snapshot()).all(name => is_original and name == "t.json")
+  }
+}
+
+test "unless everyone may read a table's file, nobody else can ever read what's made from it" (
+  mode: Mode,
+  mishap: Mishap,
+  is_linked: Bool,
+  moment: u8,
+) {
+  check_copies_of(mode, mishap, is_linked, moment % 32)
+}
+
+test "that's so at each moment, whatever happens to the file" {
+  check_copies_of(
+    each(0o600, 0o604, 0o644),
+    each(Mishap.all),
+    is_linked: false,
+    moment: each(0..32),
+  )
+}
+
+test "a file that was never created has a public copy, unless another program has made it" {
+  var file = open("t.json").0
+  is_created = each(false, true)
+  if is_created { io.save_private("t.json", encode(sold_for(2))) }
+  _ = file.save_copy("u.json", sold_for(1))
+  expect mode_of("u.json") == if is_created { 0o600 } else { 0o644 }
+}
