@@ -44,6 +44,8 @@ Changes are saved as you make them. If a save fails, the screen says "Not saved"
 
 To try another offer, press `c` and name a new file. Changes are then saved there, and the file that you came from keeps the table as it was. The line with the tabs names the file that you're in. A copy never replaces a file, so a name that's taken is refused.
 
+A copy has mode 600, so that only you can read it, unless everyone may read the old file or that was never created. Then it has the permissions of any new file.
+
 ## How it counts
 - **Shares** are owned outright from the start. **Options** are earned monthly, after a cliff, and may have an exercise price. The grid counts them all, earned or not, and the line under it gives their owner's worth after exercise costs too.
 - **A round's** valuation is pre-money. Its hiring reserve is a percentage of the total after the round, and is topped up at the earlier owners' expense.

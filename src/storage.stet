@@ -1,4 +1,5 @@
 // The file that holds the entries and the sale.
+import file_details
 import io
 import json { Json }
 import ./app { Version }
@@ -8,6 +9,7 @@ import ./sale { Sale }
 
 // The screen is frozen while a save waits for its turn.
 const longest_wait = 200ms
+const readable_by_all = 0o444
 
 data Saved { entries: List<Entry>, sale: Sale? }
 Saved is Json { is_saved = true }
@@ -58,22 +60,21 @@ pub fn TableFile.name(self) -> Text {
 
 // Refuses to overwrite what someone else has put in the file, and from then on refuses every time.
 pub fn TableFile.save(edit self, version: Version) {
-  claim if succeeds { io.update returned _ }
-  claim if old @is_taken_over { fails and io.update never called }
+  claim if succeeds { io.update returned _ or io.update_private returned _ }
+  claim if old @is_taken_over {
+    fails and io.update never called and io.update_private never called
+  }
 
   // No other file is written, such as the one that this is a copy of.
-  claim never uses files except [files.read, io.update]
+  claim never uses files except [files.read, io.update, io.update_private]
   claim before io.update(written) { identical(written, old @path) }
+  claim before io.update_private(written) { identical(written, old @path) }
   claim identical(@path, old @path)
 
   if @is_taken_over { fail changed_by_another }
   contents = contents_for(version)
   var has_begun = false
-  io.update(@path, wait: longest_wait, found => {
-    if found is some(bytes) and not @is_own(bytes) { fail changed_by_another }
-    has_begun = true
-    copy contents[..]
-  }) catch e {
+  @update(contents[..], edit has_begun) catch e {
     io.Error(problem) = e else {
       @is_taken_over = true
       fail changed_by_another
@@ -87,6 +88,24 @@ pub fn TableFile.save(edit self, version: Version) {
   @own_contents = contents
 }
 
+// A file keeps its mode. One that has gone may have been private, so it comes back that way.
+fn TableFile.update(self, bytes: [u8], edit has_begun: Bool) {
+  if @was_created() and io.stat(@path) is none {
+    io.update_private(@path, wait: longest_wait, found => @approve(found, bytes, edit has_begun))
+  } else {
+    io.update(@path, wait: longest_wait, found => @approve(found, bytes, edit has_begun))
+  }
+}
+
+// Returns the contents if they may replace what was found.
+fn TableFile.approve(self, found: [u8]?, contents: [u8], edit has_begun: Bool) -> List<u8> {
+  if found is some(bytes) and not @is_own(bytes) { fail changed_by_another }
+  has_begun = true
+  copy contents
+}
+
+fn TableFile.was_created(self) -> Bool { @own_contents is not none or @is_taken_over }
+
 fn TableFile.is_own(self, bytes: [u8]) -> Bool { @own_contents is some(own) and own[..] == bytes }
 
 fn TableFile.holds(self, bytes: [u8]) -> Bool {
@@ -96,14 +115,25 @@ fn TableFile.holds(self, bytes: [u8]) -> Bool {
 // Writes a new file, and returns it. Whatever has that name already may be another offer, so it's
 // never replaced.
 pub fn TableFile.save_copy(edit self, path: Path, version: Version) -> TableFile {
-  claim never uses files except [files.read, io.save_new]
+  claim never uses files except [files.read, io.save_new, io.save_new_private]
   claim before io.save_new(written) { identical(written, path) }
-  claim if succeeds { io.save_new returned _ and identical(result.path, path) }
+  claim before io.save_new_private(written) { identical(written, path) }
+  claim if succeeds { io.save_new returned _ or io.save_new_private returned _ }
+  claim if succeeds { identical(result.path, path) }
   claim identical(@path, old @path)
+
+  // A private table is never in a file that others can read, even for a moment.
+  claim before io.save_new(_) { last TableFile.is_private returned false }
 
   if @is_at(path) { fail own_path }
   contents = contents_for(version)
-  io.save_new(path, contents[..], wait: longest_wait) catch e {
+  {
+    if @is_private() {
+      io.save_new_private(path, contents[..], wait: longest_wait)
+    } else {
+      io.save_new(path, contents[..], wait: longest_wait)
+    }
+  } catch e {
     if e.reason is :exists {
       fail Failure { message: "that name is taken, so choose another" }
     }
@@ -118,6 +148,13 @@ pub fn TableFile.save_copy(edit self, path: Path, version: Version) -> TableFile
   }
 
   TableFile { path, own_contents: contents }
+}
+
+// A file that has gone, or that's out of reach, may have been private.
+fn TableFile.is_private(self) -> Bool {
+  details = file_details.metadata(@path, follow: true) catch _ { return true }
+  mode = details?.mode else return @was_created()
+  (mode & readable_by_all) != readable_by_all
 }
 
 // This file's name may be free, since it isn't created until the first save.
