@@ -1,6 +1,6 @@
 // These tests save copies of a table, with the whole program on a simulated machine.
 import file_details
-import server/scenarios { HostProcess, main_host, read_file, wait, write_file }
+import server/scenarios { HostProcess, main_host, read_file, remove_file, wait, write_file }
 import ./driver { clear, down, escape, left }
 import ./main
 import ./sessions { press, screen_of, select, start_on, tabs_of }
@@ -136,6 +136,8 @@ test "an empty table is copied, and its own file still isn't created" with scena
     program = start_on("")
     expect tabs_of(program).contains("captable.json")
     press(program, "cblank.json\r")
+    expect screen_of(program).contains("Saved a copy")
+      and not screen_of(program).contains("old file")
     quit(program)
     expect file_names() == ["blank.json"] and mode_of("blank.json") == 0o644
     expect screen_of(start_on("blank.json")).contains("press e to explore an example")
@@ -169,6 +171,19 @@ test "a copy rescues a table whose file can't be saved, and says that it wasn't"
     quit(program)
     expect read_file("first.json") == "someone else's"
     expect opens_with("second.json", "3", "Dana", "$27,027.03")
+  })
+}
+
+test "a copy says so if the old file has gone, and doesn't bring it back" with scenarios {
+  scenarios.run(main.main, autostart: false, () => {
+    program = start_first()
+    remove_file("first.json")
+    press(program, "csecond.json\r")
+    expect screen_of(program).contains("Saved a copy. You're now working in second.json.")
+    expect screen_of(program).contains("The old file doesn't hold this table: it has gone.")
+    quit(program)
+    expect file_names() == ["second.json"] and mode_of("second.json") == 0o600
+    expect opens_with("second.json", "3", "Ada", "$15,927,945.80")
   })
 }
 

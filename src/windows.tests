@@ -69,3 +69,15 @@ test "a window that has found a change doesn't save once that's undone" with sce
     expect opens_with("first.json", "3", "Ada", "$15,927,945.80")
   })
 }
+
+test "a copy says so if another window has changed the old file" with scenarios {
+  scenarios.run(main.main, autostart: false, () => {
+    (a, b) = two_windows()
+    press(a, value_series_a_at("32m"))
+    press(b, "csecond.json\r")
+    expect screen_of(b).contains("doesn't hold this table: another program has changed the file.")
+    for program in [a, b] { quit(program) }
+    expect opens_with("first.json", "3", "Ada", "$17,211,921.70")
+    expect opens_with("second.json", "3", "Ada", "$15,927,945.80")
+  })
+}
