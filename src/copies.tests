@@ -1,5 +1,6 @@
 // These tests save copies of a table, with the whole program on a simulated machine.
 import file_details
+import io
 import server/scenarios { HostProcess, main_host, read_file, remove_file, wait, write_file }
 import ./driver { clear, down, escape, left }
 import ./main
@@ -229,5 +230,62 @@ test "a program that has made a copy goes on just like one that hasn't" with sce
       for program in [copied, plain] { press(program, keys) }
       expect body_of(copied) == body_of(plain)
     }
+  })
+}
+
+// What can happen to a file behind the program's back, and what a copy should then give as why.
+table Mishap    | reason: Str {
+  nothing       | ""
+  removed       | "it has gone"
+  overwritten   | "another program has changed the file"
+  emptied       | "another program has changed the file"
+  locked        | "it can't be read"
+  made_a_folder | "it can't be read"
+  made_a_pipe   | "it can't be read"
+}
+
+fn Mishap.befall_first_file(self) {
+  if self is :removed | :made_a_folder | :made_a_pipe and read_file("first.json") is not none {
+    remove_file("first.json")
+  }
+
+  match self {
+    :nothing | :removed => {}
+    :overwritten => write_file("first.json", `{"entries": []}`)
+    :emptied => write_file("first.json", "")
+    :locked => main_host().edit_disk(disk => { disk.denied = ["first.json"] })
+    :made_a_folder => main_host().edit_disk(disk => { disk.folders["first.json"] = true })
+    :made_a_pipe => main_host().edit_disk(disk => with Fs, Disk, FileInfo, FileControl = edit disk {
+      file_details.make_pipe("first.json", 0o644)
+    })
+  }
+}
+
+fn stat_of_first_file() -> io.Stat? {
+  main_host().edit_disk(disk => with Fs, Disk, FileInfo, FileControl = edit disk {
+    io.stat("first.json") catch _ { none }
+  })
+}
+
+test "after any mishap, a copy is made, and warns unless the old file holds the table or never was"
+    with scenarios {
+  scenarios.run(main.main, autostart: false, () => {
+    (mishap, was_saved, has_change) = (each(Mishap.all), each(false, true), each(false, true))
+    program = if was_saved { start_first() } else { start_on("first.json") }
+    mishap.befall_first_file()
+    before = stat_of_first_file()
+    press(program, "{if has_change { "sZed\r7\r" } else { "" }}csecond.json\r")
+
+    screen = screen_of(program).words().list().join(" ")
+    was_never_created = not was_saved and mishap is :nothing | :removed
+    is_held = mishap is not :locked and read_file("first.json") == read_file("second.json")
+    expect screen.contains("Saved a copy. You're now working in second.json.")
+    expect screen.contains("doesn't hold this table") == not (is_held or was_never_created)
+    if not has_change {
+      expect stat_of_first_file() == before
+      expect was_never_created or screen.contains(mishap.reason)
+    }
+
+    quit(program)
   })
 }
