@@ -48,7 +48,7 @@
 - On a short terminal, a table keeps at least half the room, and the explanations under it are cut.
 - A sale that's moved by months keeps its day, or takes the last day of a shorter month. Only the date that's shown is saved.
 - Undo covers entries and the sale, back to when the program started. Making a copy isn't a change to undo, and earlier changes are then undone in the copy.
-- The file is checked only when there's a change to save.
+- The file is checked only when there's a change to save, or a copy has been written. A copy that's refused checks nothing more.
 - Another program has changed the file if it holds anything but what this window opened or last wrote, even the table that's about to be saved. A file that has gone, or was changed and put back before this window looked, is saved as usual.
 - A save that reports a failure is read back, since it may have taken effect. If it did, but can't be read back, it's later taken for another program's change.
 - A file that isn't a valid table is left alone, and the program exits with 1.

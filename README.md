@@ -40,9 +40,9 @@ Numbers can be typed as `2,500,000`, `2500k` or `2.5m`, and dates as `2026-03-31
 - Months and cliffs take no `k`, `m` or `b`, so type `48` and not `48m`. Nor does a reserve.
 - Shares, options, valuations, investments and sale prices can't have exactly three digits after the point, unless `k`, `m` or `b` follows. So `100.000` is refused, while `100,000`, `100.00` and `0.100m` are read. An exercise price or a reserve can have three.
 
-Changes are saved as you make them. If a save fails, the screen says "Not saved" until a later try works. If it finds that another program has changed the file, that window never writes the file again, whatever it later holds, and you can keep your table by making a copy. A table that's still unsaved when you quit is printed, and the program exits with 1. The file is only checked when there's a change to save.
+Changes are saved as you make them. If a save fails, the screen says "Not saved" until a later try works. If it finds that another program has changed the file, that window never writes the file again, whatever it later holds, and you can keep your table by making a copy. A table that's still unsaved when you quit is printed, and the program exits with 1. The file is only checked when there's a change to save, or when you make a copy.
 
-To try another offer, press `c` and name a new file. Changes are then saved there, and the file that you came from keeps the table as it was. The line with the tabs names the file that you're in. A copy never replaces a file, so a name that's taken is refused.
+To try another offer, press `c` and name a new file. Changes are then saved there, and the file that you came from keeps the table as it was. The line with the tabs names the file that you're in. A copy never replaces a file, so a name that's taken is refused. If the old file has gone, can't be read or has been changed by another program, the copy is still made, and the screen says that the old file doesn't hold this table, and why.
 
 A copy has mode 600, so that only you can read it, unless everyone may read the old file or that was never created. Then it has the permissions of any new file.
 

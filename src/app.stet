@@ -157,11 +157,17 @@ pub fn App.report_copy_failure(edit self, reason: Str) {
   if edit @form is some(open) { open.problem = "Can't save the copy: {reason}." }
 }
 
-// `old_file_problem` is why the file that was copied couldn't be saved first.
-pub fn App.report_copy(edit self, file_name: Str, old_file_problem: Text?) {
+// How a copy left the file that it came from. `lost` means that something else spoiled it.
+pub type OldFile = intact | not_saved(why: Text) | lost(why: Text)
+
+pub fn App.report_copy(edit self, file_name: Str, old_file: OldFile) {
   @form = none
   @notice = "Saved a copy. You're now working in {file_name}."
-  if old_file_problem is some(problem) { @notice += " The old file wasn't saved: {problem}." }
+  match old_file {
+    :intact => {}
+    :not_saved(why) => @notice += "\nThe old file wasn't saved, and doesn't hold this table: {why}."
+    :lost(why) => @notice += "\nThe old file doesn't hold this table: {why}."
+  }
 }
 
 fn App.store(edit self, entry: Entry, replaces: Size?) {

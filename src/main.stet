@@ -9,7 +9,7 @@ import terminal
 import time { Date }
 import zone
 import extra/term_ui as ui
-import ./app { App }
+import ./app { App, OldFile }
 import ./storage { TableFile }
 import ./view
 
@@ -61,13 +61,22 @@ fn State.move_to_copy(edit self, path: Path) {
       or (last TableFile.save_copy(_, _, copied) returned _ and identical(copied, marked.version()))
   }
 
-  // The old file keeps the table as it stands. If it can't, a copy is needed all the more.
-  var old_file_problem: Text? = none
-  @save_changes() catch failure { old_file_problem = failure.message }
+  // The old file is only called intact once it has been saved and checked.
+  claim before App.report_copy(_, _, reported) {
+    if reported is :intact { State.save_changes returned _ and TableFile.check returned _ }
+  }
 
-  @file = @file.save_copy(path, @app.version())
+  // The old file keeps the table as it stands. If it can't, a copy is needed all the more.
+  var old_file = OldFile.intact
+  @save_changes() catch failure { old_file = :not_saved(failure.message) }
+  new_file = @file.save_copy(path, @app.version())
+  if old_file is :intact {
+    @file.check() catch failure { old_file = :lost(failure.message) }
+  }
+
+  @file = new_file
   @app.mark_saved()
-  @app.report_copy(@file.name(), old_file_problem)
+  @app.report_copy(@file.name(), old_file)
 }
 
 // This comes before the next key is read, so that no later change can reach the old file.

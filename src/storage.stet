@@ -104,6 +104,20 @@ fn TableFile.approve(self, found: [u8]?, contents: [u8], edit has_begun: Bool) -
   copy contents
 }
 
+// Fails if the file no longer holds what this program opened or last wrote.
+pub fn TableFile.check(self) {
+  claim never uses files except [files.read]
+
+  // Unlike `io.read`, this doesn't wait if the path leads to a pipe.
+  found = file_details.open_regular_file(@path).read_all() catch e {
+    if e.reason is not :missing { fail Failure { message: "it can't be read ({e})" } }
+    if @was_created() { fail Failure { message: "it has gone" } }
+    return
+  }
+
+  if not @is_own(found) { fail changed_by_another }
+}
+
 fn TableFile.was_created(self) -> Bool { @own_contents is not none or @is_taken_over }
 
 fn TableFile.is_own(self, bytes: [u8]) -> Bool { @own_contents is some(own) and own[..] == bytes }
