@@ -88,6 +88,32 @@ test "a file that an earlier build saved is shown on every screen, and left as i
   })
 }
 
+// A form would now refuse one of its names, and months typed as "48m" were once read like this.
+const saved_with_odd_entries = `
+  {"entries": [
+    {"shares": {"owner": "Ada", "count": 900000}},
+    {"shares": {"owner": "Ada\u200b", "count": 50000}},
+    {"shares": {"owner": "\u200b", "count": 50000}},
+    {"grant": {"owner": "Dana", "options": 100000,
+      "schedule": {"start": "2020-01-01", "months": 48000000, "cliff_months": 12}}}
+  ]}
+  `
+
+test "an earlier build's file opens with all its shares, however odd its names" with scenarios {
+  scenarios.run(main.main, autostart: false, () => {
+    write_file("offer.json", saved_with_odd_entries)
+    program = start_copy()
+    press(program, "v")
+    expect screen_of(program).contains("1,100,000")
+    press(program, "p10m\r2027-01-08\r")
+    rows = screen_of(program).lines().filter(line => line.contains("  $"))
+    expect rows.size == 4
+    expect rows[0].starts_with(" Ada ") and rows[0].contains("$9,500,000.00")
+    expect rows[1].starts_with("    ") and rows[1].contains("$500,000.00")
+    expect rows[2].starts_with(" Dana ") and rows[2].contains("$0.00")
+  })
+}
+
 test "an exercise price can be added to an earlier build's file, undone, and kept" with scenarios {
   scenarios.run(main.main, autostart: false, () => {
     write_file("offer.json", saved_example)

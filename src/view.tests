@@ -59,6 +59,32 @@ test "three digits after a point are read before a suffix, and in an exercise pr
   expect screen.contains(" $910,000.00 ") and screen.contains(" $9,090,000.00 ")
 }
 
+test "names that look alike have one row, with the whole payout" {
+  var user = Driver([])
+  _ = user.press("sAda Lee\r600,000\r")
+  for name in ["Ada  Lee", "ada\u{a0}lee", "Ada Lee\u{200b}", "AdaLee"] {
+    _ = user.press("s{name}\r100,000\r")
+  }
+
+  rows = user.frame_after("p10m\r\r").text().lines().filter(line => line.starts_with(" Ada"))
+  expect rows.size == 2
+  expect rows[0].starts_with(" Ada Lee ") and rows[0].contains("$9,000,000.00")
+  expect rows[1].starts_with(" AdaLee ") and rows[1].contains("$1,000,000.00")
+}
+
+test "a name that shows nothing is refused as blank" {
+  (keys, field) = each(
+    ("s\u{200b}\r100\r", "owner"),
+    ("g\u{200b}\r100\r\r\r\r\r", "owner"),
+    ("r\u{200b}\rFund\r8m\r2m\r\r\r", "round_name"),
+    ("rSeed\r\u{200b}\r8m\r2m\r\r\r", "investor"),
+    ("c\u{200b}\r", "file"),
+  )
+  var user = Driver([shares_for("Ada", 100)])
+  expect user.press(keys).contains("Enter a name") and user.session.focused_name() == field
+  expect user.entries().size == 1 and user.state.requested_copy is none
+}
+
 test "a grant that would cost too much to count is refused" {
   var user = Driver([])
   expect user.press("gCy\r1b\r\r\r\r1,000,000,000\r").contains("too large")
