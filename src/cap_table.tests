@@ -1,5 +1,6 @@
+import unicode
 import ./amounts { FineUsd, Usd }
-import ./fixtures { grant_for, round_by, shares_for }
+import ./fixtures { chars_with, grant_for, round_by, shares_for }
 
 fn CapTable.stakes(self) -> List<(Text, Int)> {
   @holdings.values().map(holding => (holding.owner, holding.stake()))
@@ -32,6 +33,40 @@ test "an owner has one row, however the name is capitalized" {
   _ = company.apply(grant_for("ADA", 500, "2025-02-01"))
   _ = company.apply(round_by("ada", "2025-03-01", 10_000_000, 1_000_000))
   expect company.stakes() == [("Ada", 5500), ("Ben", 3000), ("Fund", 2000)]
+}
+
+fn owners_of(names: [Text]) -> List<Text> {
+  var company = CapTable()
+  for name in names { _ = company.apply(shares_for(name, 1)) }
+  company.holdings.values().map(holding => holding.owner)
+}
+
+test "no character that shows nothing makes another owner, wherever it is" {
+  for hidden in chars_with("Default_Ignorable_Code_Point") {
+    first = "{hidden}Zoé Lee"
+    others = ["Zoé Lee", "zoe{hidden}\u{301} lee", "Zoé {hidden} Lee", "Zoé Lee {hidden}"]
+    expect owners_of([first] + others) == [first]
+  }
+}
+
+test "nor does any run of spaces, though a space isn't the same as none" {
+  spaces = chars_with("White_Space")
+  for one in spaces {
+    for other in spaces {
+      names = ["Ada Lee", "Ada{one}Lee", "{other}Ada{one}{other}Lee{one}", "AdaLee"]
+      expect owners_of(names) == ["Ada Lee", "AdaLee"]
+    }
+  }
+}
+
+test "any other character does" (extra: Char) {
+  shows = not extra.is_space() and not unicode.is_default_ignorable(extra)
+  expect (owners_of(["Ada Lee", "Ada Lee{extra}"]).size == 2) == shows
+}
+
+test "case follows Unicode's default, and accents count" {
+  expect owners_of(["Yılmaz", "YILMAZ", "yilmaz", "Zoé", "Zoe"])
+    == ["Yılmaz", "YILMAZ", "Zoé", "Zoe"]
 }
 
 test "an owner's entries of one kind add up" {

@@ -19,7 +19,18 @@ const days: List<Date> = """
   """.words()
   .map(text => day(text))
 
-const names: List<Text> = ["Ada", "ADA", "Ben", " ben ", "Cy", "Di", "Eli"]
+const names: List<Text> = [
+  "Ada",
+  "ADA",
+  "Ben",
+  " ben ",
+  "Cy Lo",
+  "cy\u{a0} lo",
+  "Cy \u{200b} Lo",
+  "CyLo",
+  "Di",
+  "Eli",
+]
 
 pub fn random_entry(edit rng: random.Rng) -> Entry {
   owner = names[rng.below(names.size)]

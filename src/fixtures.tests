@@ -50,6 +50,19 @@ pub fn grant_and_round() -> List<Entry> {
   ]
 }
 
+// Every character that has that Unicode property.
+pub fn chars_with(property: Str) -> List<Char> {
+  ranges = unicode.property_ranges(property) else panic("{property} isn't a property")
+  var found = List<Char>()
+  for range in ranges.chunks(2) {
+    for code in range[0]..=range[1] {
+      found.push(Char.of(u32(code)) else panic("it's a character"))
+    }
+  }
+
+  found
+}
+
 // The entry without the spaces around its names, as a form reads it.
 pub fn trimmed(entry: Entry) -> Entry {
   match entry {

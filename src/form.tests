@@ -1,5 +1,5 @@
 import ./example
-import ./fixtures { grant_for, round_by, shares_for, trimmed }
+import ./fixtures { chars_with, grant_for, round_by, shares_for, trimmed }
 
 const today = Date { year: 2027, month: 1, day: 8 }
 
@@ -31,6 +31,16 @@ test "the first field that can't be read is named" {
   expect entered(:round, ["A", "B", "8", "2", "101", "x"]) fails Invalid { field: :reserve, .. }
   expect entered(:round, ["A", "B", "8", "two", "", ""]) fails Invalid { field: :investment, .. }
   expect entered(:sale, [each("", "-1", "0.001"), ""]) fails Invalid { field: :price, .. }
+}
+
+test "a name of only spaces and characters that show nothing is blank" {
+  for char in chars_with("Default_Ignorable_Code_Point") + chars_with("White_Space") {
+    blank = "{char} {char}"
+    expect entered(:shares, [blank, "1"]) fails Invalid { field: :owner, .. }
+    expect entered(:round, [blank, "B", "8", "2", "", ""]) fails Invalid { field: :round_name, .. }
+    expect entered(:round, ["A", blank, "8", "2", "", ""]) fails Invalid { field: :investor, .. }
+    expect entered(:shares, ["A{blank}a", "1"]) == shares_for("A{blank}a", 1)
+  }
 }
 
 test "a copy's name only loses the spaces around it" {

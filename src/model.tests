@@ -29,9 +29,14 @@ pub data Company {
 
 pub fn Company.total(self) -> Int { @owners.sum(owner => owner.stake()) + @reserve }
 
+// This knows only the odd characters that are in the cases' names.
+pub fn as_seen(name: Str) -> Text {
+  name.replace("\u{200b}", "").replace("\u{a0}", " ").words().list().join(" ")
+}
+
 fn Company.find_or_add(edit self, name: Str) -> Size {
   for at, owner in @owners {
-    if owner.name.trim().equals_no_case_ascii(name.trim()) { return at }
+    if as_seen(owner.name).equals_no_case_ascii(as_seen(name)) { return at }
   }
 
   @owners.push(Owner { name })

@@ -3,7 +3,7 @@ import /src/cases { random_case }
 import /src/driver { Driver, down, left, right }
 import /src/example
 import /src/fixtures { grant_and_round, grant_for, round_by, shares_for }
-import /src/model { Company, live, percent_text }
+import /src/model { as_seen, Company, live, percent_text }
 
 test "the grid has each stake after each round, as a percentage, shares or a value" {
   var user = Driver(example.all_entries())
@@ -120,7 +120,7 @@ fn model_grid(columns: [model.Column], unit: Unit) -> Text {
   var rows: List<Text> = ["Owner {columns.map(column => column.title).join(" ")}"]
   for at, owner in columns[columns.size - 1].company.owners {
     cells = model_row(columns, unit, company => company.owners.get(at)?.stake() else 0)
-    rows.push("{owner.name.trim()} {cells}")
+    rows.push("{as_seen(owner.name)} {cells}")
   }
 
   rows.push("Hiring reserve {model_row(columns, unit, company => company.reserve)}")
@@ -133,7 +133,7 @@ test "every cell of the grid is the model's" {
   life = live(entered, sale.date) catch history.Impossible(_) { return }
   var user = Driver(entered, size: (140, 24))
   for unit in Unit.all {
-    expect user.press("").contains(model_grid(life.columns, unit))
+    expect as_seen(user.press("")).contains(model_grid(life.columns, unit))
     _ = user.press("v")
   }
 }

@@ -4,7 +4,7 @@ import /src/driver { Driver, clear, dollars_after, left, right }
 import /src/entries { Entry }
 import /src/example
 import /src/fixtures { grant_and_round, grant_for, round_by, shares_for, two_grants }
-import /src/model { Company, Proceeds, cents_text, live, percent_text }
+import /src/model { as_seen, Company, Proceeds, cents_text, live, percent_text }
 
 test "typing a price and a date shows the payouts" {
   var user = Driver(example.all_entries())
@@ -151,7 +151,7 @@ fn model_cells(company: Company, proceeds: Proceeds, price: Int, first: Size, en
 fn model_table(company: Company, proceeds: Proceeds, price: Int) -> Text {
   var text = "Of sale "
   for at, owner in company.owners {
-    text += "{owner.name.trim()} {model_cells(company, proceeds, price, at, at + 1)} "
+    text += "{as_seen(owner.name)} {model_cells(company, proceeds, price, at, at + 1)} "
   }
 
   "{text}Total {model_cells(company, proceeds, price, 0, company.owners.size)}"
@@ -177,7 +177,7 @@ test "every cell of a sale, and the investors' choice, is the model's" {
     return
   }
 
-  expect screen.contains(model_table(company, proceeds, price))
+  expect as_seen(screen).contains(model_table(company, proceeds, price))
   expect screen.contains("and {company.reserve.with_commas()} ungranted")
 
   value = proceeds.share_value
