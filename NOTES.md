@@ -34,7 +34,8 @@
 - The investors' turning point, above which their percentage is "about" the greater, is the price at which the exact amounts tie. It doesn't allow for rounding.
 - Within a class, each owner's exact sum is rounded down. Odd cents go to those who lost most by rounding, and then to the earliest owner.
 - An investor who also has common shares or earned options is paid for those beside any refund.
-- Names that differ only in case, or in spaces around them, are one owner.
+- Names are one owner if they differ only in case, in spaces around them, in the kind or number of spaces within them, or in characters that show nothing (Unicode's default ignorable ones). The row has the spelling of the entry that takes effect first.
+- A form refuses as blank a name with only spaces and such characters, even a copy's. Such a name in a saved table still opens, and all of them are one owner, but its entry can only be edited by giving it a name.
 - A change is refused if a round would have no shares before it, would buy less than one share or would leave the earlier owners nothing, or if a total of shares or cents wouldn't fit in 64 bits. That includes the cost of exercising all the table's options, earned or not.
 - An exercise price is zero or more, to four decimal places. One that's blank, or missing from a file, is zero. It's held in 64 bits, so its field refuses more than about $922 trillion.
 - An earned option is counted as receiving nothing if its exercise price isn't below the share value, even if both are zero.

@@ -1,8 +1,7 @@
 // Who holds what at one moment, and how each entry changes that.
 import time { Date }
-import unicode
 import ./amounts { Count, Money, ticks_per_cent }
-import ./entries { Entry, Grant, Round, Shares }
+import ./entries { Entry, Grant, Round, Shares, name_key }
 import ./pricing { NewShares, Refusal, add_counts }
 import ./share_value { Lot, ShareValue }
 
@@ -52,7 +51,7 @@ spec fn cost_to_exercise(holding: Holding) -> Int {
 }
 
 pub type CapTable {
-  // By the owner's `unicode.name_key`, in the order that the owners joined.
+  // By the owner's `name_key`, in the order that the owners joined.
   pub readonly holdings: Map<Text, Holding>,
   // Options that are set aside for future hires, and not yet granted.
   pub readonly reserve: Count,
@@ -76,7 +75,7 @@ pub fn CapTable.new() -> CapTable {
 
 // For a round, this returns the shares that it created.
 pub fn CapTable.apply(edit self, entry: Entry) -> NewShares? {
-  spec owner_key = unicode.name_key(entry.owner())
+  spec owner_key = name_key(entry.owner())
 
   // Dilution comes only from new shares. Nobody ever loses one.
   claim every key, before in old @holdings {
@@ -168,5 +167,5 @@ fn CapTable.close(edit self, round: Round) -> NewShares {
 }
 
 inline fn holding_of(edit holdings: Map<Text, Holding>, owner: Str) -> edit Holding {
-  holdings.get_or_insert(unicode.name_key(owner), Holding { owner })
+  holdings.get_or_insert(name_key(owner), Holding { owner })
 }

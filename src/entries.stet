@@ -6,7 +6,19 @@ import ./pricing { Terms }
 import ./share_value { Lot }
 import ./vesting { Schedule }
 
+// A form also refuses a name that shows nothing, but a saved table may have one.
 pub type Name = Text where not unicode.trim(it).is_empty(), "can't be blank"
+
+// Names with the same key are one owner. It's empty for a name that shows nothing.
+pub fn name_key(name: Str) -> Text {
+  // A sale asks for every entry's key at each keystroke, and most names have nothing to tidy.
+  is_tidy = name.bytes.all(byte => byte is ' '..='~') and not name.contains("  ")
+  if is_tidy { return unicode.name_key(name) }
+
+  // These go first, since they may lie within a run of spaces, or between a letter and its accent.
+  shown = unicode.split_where(name, char => unicode.is_default_ignorable(char)).join("")
+  unicode.name_key(unicode.words(shown).join(" "))
+}
 
 // Common shares, which are owned outright from the company's start.
 pub data Shares { owner: Name, count: PositiveCount }

@@ -5,7 +5,7 @@ import ./amounts {
   Count, Money, PositiveCount, PositiveMoney, dollars, may_show_thousands, parse_count,
   parse_exercise_price, parse_money, parse_months, parse_percent, percent, short_fine_dollars,
 }
-import ./entries { Entry, Grant, Name, Round, Shares }
+import ./entries { Entry, Grant, Name, Round, Shares, name_key }
 import ./pricing { Terms }
 import ./sale { Sale }
 import ./vesting { Schedule }
@@ -182,7 +182,11 @@ fn Form.text_in(self, field: Field) -> Text {
   if typed.is_empty() { @default_text(field) } else { typed }
 }
 
-fn Form.name(self, field: Field) -> Name { Name.of(@text_in(field)) else fail field.invalid() }
+fn Form.name(self, field: Field) -> Name {
+  typed = @text_in(field)
+  if name_key(typed).is_empty() { fail field.invalid() }
+  Name.of(typed) else fail field.invalid()
+}
 
 fn Form.date(self) -> Date { Date.parse(@text_in(:date)) else fail Field.date.invalid() }
 

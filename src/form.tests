@@ -61,8 +61,21 @@ test "opening an entry and saving it changes nothing" {
   }
 }
 
-test "that's so of any entry, apart from the spaces around its names" (entry: Entry) {
-  expect Form.for_entry(entry, 0, today).answer() == :entry(trimmed(entry))
+fn has_blank_name(entry: Entry) -> Bool {
+  names: List<Text> = match entry {
+    :shares(shares) => [shares.owner]
+    :grant(grant) => [grant.owner]
+    :round(round) => [round.name, round.investor]
+  }
+
+  names.any(
+    name => name.char_list().all(char => char.is_space() or unicode.is_default_ignorable(char))
+  )
+}
+
+test "that's so of any entry whose names show, apart from the spaces around them" (entry: Entry) {
+  answer = some(Form.for_entry(entry, 0, today).answer()) catch _ { none }
+  expect answer == if has_blank_name(entry) { none } else { Answer.entry(trimmed(entry)) }
 }
 
 test "opening any sale and saving it changes nothing" (current: Sale) {

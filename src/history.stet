@@ -2,10 +2,9 @@
 part history_spec, proofs/history
 
 import time { Date }
-import unicode
 import ./amounts { Count, PositiveCount, Usd, nearest_dollar, nearest_tick, ticks_per_cent }
 import ./cap_table { CapTable, Holding }
-import ./entries { Entry, Round }
+import ./entries { Entry, Round, name_key }
 import ./pricing { NewShares, Refusal }
 import ./share_value { Lot, ShareValue }
 

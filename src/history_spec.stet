@@ -52,7 +52,7 @@ pub proof fn owners_have_what_was_entered(entries: [Entry], key: Text) {
 }
 
 spec fn entries_for(entries: [Entry], key: Text) -> [Entry] {
-  entries.filter(entry => unicode.name_key(entry.owner()) == key)
+  entries.filter(entry => name_key(entry.owner()) == key)
 }
 
 spec fn is_sum_of(held: Holding?, own: [Entry]) -> Bool {

@@ -27,7 +27,7 @@ proof fn entry_adds_to_sum(before: CapTable, entry: Entry, key: Text, own: [Entr
   }
 
   after = applied(before, entry) else return
-  if unicode.name_key(entry.owner()) == key {
+  if name_key(entry.owner()) == key {
     prove identical(entries_for([entry], key), [entry])
     prove is_sum_of(after.holdings.get(key), own + [entry])
   } else {

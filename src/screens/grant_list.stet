@@ -1,11 +1,11 @@
 // What each of one owner's grants would cost and receive in the sale.
 import time { Date }
-import unicode
 import extra/term_ui as ui
 import extra/tui { Style }
 import /src/amounts { counted, dollars_and_cents, fine_dollars, nearest_dollar }
 import /src/app { OpenGrants }
 import /src/cap_table { CapTable }
+import /src/entries { name_key }
 import /src/rounding { ExactAmount }
 import /src/sale { Position, Settlement }
 import /src/share_value { Lot, ShareValue }
@@ -17,7 +17,7 @@ const columns = [
 ]
 
 pub fn show(edit open: OpenGrants, company: CapTable, settlement: Settlement, date: Date) {
-  holding = company.holdings.get(unicode.name_key(open.owner)) else return no_grants(open.owner)
+  holding = company.holdings.get(name_key(open.owner)) else return no_grants(open.owner)
   grants = holding.grants
   if grants.is_empty() { return no_grants(open.owner) }
 
