@@ -56,7 +56,7 @@
 - A copy's name is read like the one on the command line, less the spaces around it. So it starts from the folder that the program was started in, may lead anywhere, and can't be just `-`. No ending is added, and no folder is created.
 - A copy is refused if its name is blank, is taken, or leads to the file that I'm working in, even before that exists. The form then says why and keeps what was typed, and I'm still in the same file.
 - Any unsaved change is saved in the old file before a copy is made. If it can't be, the copy is still made, and the screen says that the old file wasn't saved.
-- Everyone may read a file if its mode lets its owner, its group and others read it. That's looked at when the copy is made, through any link. A file that has gone or is out of reach counts as private.
+- Everyone may read a file if its mode lets its owner, its group and others read it. That's looked at when the copy is made, through any link. A file that has gone or is out of reach counts as private, as does a pipe or a folder in its place.
 - A file that has gone is saved again with mode 600, since it may have been private.
 - Making a copy leaves the tab and the selection where they were.
 - The line with the tabs names the file that I'm working in, without its folders. The name is shortened or dropped before a tab is.

@@ -164,11 +164,11 @@ pub fn TableFile.save_copy(edit self, path: Path, version: Version) -> TableFile
   TableFile { path, own_contents: contents }
 }
 
-// A file that has gone, or that's out of reach, may have been private.
+// A file that has gone, or is out of reach, may have been private, whatever has taken its place.
 fn TableFile.is_private(self) -> Bool {
-  details = file_details.metadata(@path, follow: true) catch _ { return true }
-  mode = details?.mode else return @was_created()
-  (mode & readable_by_all) != readable_by_all
+  found = file_details.metadata(@path, follow: true) catch _ { return true }
+  details = found else return @was_created()
+  details.kind is not :file or (details.mode & readable_by_all) != readable_by_all
 }
 
 // This file's name may be free, since it isn't created until the first save.

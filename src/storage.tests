@@ -315,7 +315,7 @@ fn files_open_to_others(take disk: FakeDisk) -> List<Text> {
   }
 }
 
-type Mishap = nothing | removed | removed_and_saved_again | out_of_reach
+type Mishap = nothing | removed | removed_and_saved_again | made_a_folder | out_of_reach
 
 // `moment` counts the changes to the disk before it's looked at, partway through the work.
 fn check_copies_of(mode: Mode, mishap: Mishap, is_linked: Bool, moment: Int) {
@@ -324,7 +324,8 @@ fn check_copies_of(mode: Mode, mishap: Mishap, is_linked: Bool, moment: Int) {
   file_details.make_symlink("t.json", "link")
   var file = open(if is_linked { "link" } else { "t.json" }).0
   file_details.chmod("t.json", mode)
-  if mishap is :removed | :removed_and_saved_again { io.remove("t.json") }
+  if mishap is :removed | :removed_and_saved_again | :made_a_folder { io.remove("t.json") }
+  if mishap is :made_a_folder { io.make_folders("t.json") }
   if mishap is :out_of_reach { Fs.denied = ["t.json", "link"] }
 
   Fs.snapshot_at = moment
