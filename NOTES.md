@@ -1,7 +1,7 @@
 # Notes
 
 ## Open questions
-- **Should a copy be able to replace a file that's already there?** The ticket doesn't say. That file may hold another offer, so by rule 6 the name is refused. Replacing it would take a question to confirm.
+- **Should a table count as private when only its folder or an access list makes it so?** Only the file's mode is looked at. So a file with mode 644 in a private folder has a copy with mode 644, even in a public one. Counting folders would make nearly every copy under a private home folder private.
 
 ## Rules that must always hold
 1. Shares are whole numbers, and every round's holdings add up to its total.
@@ -10,7 +10,7 @@
 4. Payouts add up exactly to the proceeds, and none is negative.
 5. Investors get their money back or their percentage, whichever is greater, and never both.
 6. What I've entered is never lost or overwritten without my being told.
-7. An option is never paid more than a common share less its exercise price, apart from its owner's odd cent, and never costs its owner anything.
+7. An option is never paid more than a common share less its exercise price, apart from its owner's odd cent, and never costs its owner anything. That holds at the sale's share value. A grant may still tip the investors' choice.
 8. With every exercise price zero, an earned option is paid just like a common share, in proportion.
 9. A copy opens with the same entries and sale, and so the same stakes and payouts.
 10. Editing or undoing in a copy never changes the file that it came from.
@@ -23,7 +23,7 @@
 - A round's reserve is rounded up to a whole share, and its investor's shares are rounded down.
 - A reserve never shrinks in a round. Ungranted options count toward the next round's requirement.
 - A grant comes out of the reserve on its date. What the reserve can't cover is newly created, and dilutes everyone.
-- On one day, rounds come first, then grants, then a sale. Rounds on the same day keep their order in the list.
+- On one day, rounds come first, then grants, then a sale. Rounds on the same day go in the list's order, which editing a date can change.
 - A grant's month ends on its start's day of the month, or on the last day of a shorter month. A part of an option isn't earned.
 - Nobody leaves, and a sale doesn't speed up vesting.
 - Every common share receives the share value. An earned option receives that less its grant's exercise price, or nothing if that isn't above zero.
@@ -35,6 +35,7 @@
 - Within a class, each owner's exact sum is rounded down. Odd cents go to those who lost most by rounding, and then to the earliest owner.
 - An investor who also has common shares or earned options is paid for those beside any refund.
 - Names are one owner if they differ only in case, in spaces around them, in the kind or number of spaces within them, or in characters that show nothing (Unicode's default ignorable ones). The row has the spelling of the entry that takes effect first.
+- Case follows Unicode's default, so `Yılmaz` and `YILMAZ` are two owners.
 - A form refuses as blank a name with only spaces and such characters, even a copy's. Such a name in a saved table still opens, and all of them are one owner, but its entry can only be edited by giving it a name.
 - A change is refused if a round would have no shares before it, would buy less than one share or would leave the earlier owners nothing, or if a total of shares or cents wouldn't fit in 64 bits. That includes the cost of exercising all the table's options, earned or not.
 - An exercise price is zero or more, to four decimal places. One that's blank, or missing from a file, is zero. It's held in 64 bits, so its field refuses more than about $922 trillion.
@@ -54,7 +55,7 @@
 - A save that reports a failure is read back, since it may have taken effect. If it did, but can't be read back, it's later taken for another program's change.
 - A file that isn't a valid table is left alone, and the program exits with 1.
 - A copy's name is read like the one on the command line, less the spaces around it. So it starts from the folder that the program was started in, may lead anywhere, and can't be just `-`. No ending is added, and no folder is created.
-- A copy is refused if its name is blank, is taken, or leads to the file that I'm working in, even before that exists. The form then says why and keeps what was typed, and I'm still in the same file.
+- A copy never replaces a file. It's refused if its name is blank, is taken, or leads to the file that I'm working in, even before that exists. The form then says why and keeps what was typed, and I'm still in the same file.
 - Any unsaved change is saved in the old file before a copy is made. If it can't be, the copy is still made, and the screen says that the old file wasn't saved.
 - Everyone may read a file if its mode lets its owner, its group and others read it. That's looked at when the copy is made, through any link. A file that has gone or is out of reach counts as private, as does a pipe or a folder in its place.
 - A file that has gone is saved again with mode 600, since it may have been private.

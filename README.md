@@ -48,7 +48,8 @@ A copy has mode 600, so that only you can read it, unless everyone may read the 
 
 ## How it counts
 - **Shares** are owned outright from the start. **Options** are earned monthly, after a cliff, and may have an exercise price. The grid counts them all, earned or not, and the line under it gives their owner's worth after exercise costs too.
-- **A round's** valuation is pre-money. Its hiring reserve is a percentage of the total after the round, and is topped up at the earlier owners' expense.
+- **A round's** valuation is pre-money. Its hiring reserve is a percentage of the total after the round, and is topped up at the earlier owners' expense. Rounds on one day go in the list's order. Editing a date can change that order, and so the payouts, even if you then put the date back. Undo restores it.
+- **An owner** has one row. Names are compared without their case or any characters that show nothing, and with any run of spaces as one.
 - **A sale** leaves out later rounds and grants. The investors choose as one class between their money back and their percentage, which is what their shares would receive as common ones. The rest is divided so that every common share receives the same **share value**. An earned option receives that less its exercise price, or nothing. Payouts are before taxes.
 
 NOTES.md has the finer rules.
@@ -83,16 +84,18 @@ NOTES.md has the finer rules.
 - A change counts as unsaved until a save or a copy has succeeded, and those succeed only if their write did. Nothing else writes a file.
 - Any unsaved change gets a last try at being saved when the screen closes, and before a copy is made.
 - A save writes only the file that you're working in. A copy that succeeds becomes that file, and one that fails leaves you where you were.
+- Once a save has found that another program changed the file, every later save to it is refused, and writes nothing. Finding that change is only tested.
 - A copy is only written as a new file. Writing it changes neither the table nor what there is to undo.
+- A copy is created private unless the old file has just been judged public. That judgment is only tested.
 
 ## Where the proofs stop
 - They start at an entry or a sale, and end at the numbers that a screen is given. Reading what's typed, acting on the selected row, asking for the table on the sale's date or for the sale price that a grant needs, and drawing the numbers are only tested.
 - They don't cover what's in a file. That a saved file or a copy opens with the same table is only tested, and so is saving changes as you make them.
 - They cover only part of the rule that working in a copy never changes the file that it came from. Making the copy before the next key is read, staying in it, and telling that two names lead to one file are only tested.
-- They take Stet's libraries as given, including the calendar and which names are one owner.
+- They take Stet's libraries as given, including the calendar. Which names are one owner is only tested.
 - They cover calculations that finish. Pricing a round, earning options and settling a sale are also proved never to crash. Elsewhere, overflow and indexes are checked at run time.
 
 ## What's only tested
 - **Against a slow model,** exactly, on companies whose entries share days and names: who gets an odd cent, which entry a refusal names, and every cell of the grid and the payouts, including percentages and values on paper. So are each grant's cost and proceeds under `o`, and the count of options that receive nothing. The price above which the investors' percentage wins is tested to within its rounding.
-- **On a simulated machine:** that each file holds what was entered after edits, undo, copies and kills, that a failing disk leaves the old table or the new one, that another running program's work isn't overwritten, and that a table that can't be saved is reported and printed. A copy is tested to be whole or absent, to be refused for a name that's taken or leads to the current file, and to leave the tab and the selection alone.
-- **On examples and generated values:** reading what's typed, reading a file back, the list of entries, moving a sale by months, the explanations under the tables, an owner's worth after exercise costs, keeping Total in sight, the file's name by the tabs, long names and small screens.
+- **On a simulated machine:** that each file holds what was entered after edits, undo, copies and kills, that a failing disk leaves the old table or the new one, that another window's saved change isn't overwritten, over random turns of three windows, and that a table that can't be saved is reported and printed. A copy is tested to be whole or absent, to be refused for a name that's taken or leads to the current file, to leave the tab and the selection alone, to be private at every moment if the old file is, and to warn when the old file doesn't hold the table.
+- **On examples and generated values:** reading what's typed and refusing what could be misread, names with each kind of space or invisible character, reading a file back, the list of entries, moving a sale by months, the explanations under the tables, an owner's worth after exercise costs, keeping Total in sight, the file's name by the tabs, long names and small screens.

@@ -130,6 +130,20 @@ test "the selection follows an entry that an edit has moved" {
   expect user.entries() == [founder, other]
 }
 
+test "editing a round's date can change its order within a day, and undo restores it" {
+  entered = [
+    shares_for("Ada", 100),
+    round_by("Acorn", "2026-01-01", 4, 1),
+    round_by("Birch", "2026-01-01", 4, 1),
+  ]
+  var user = Driver(entered)
+  set_date = "\r{down.repeat(5)}{clear}"
+  _ = user.press("2{down}{set_date}2026-02-01\r{set_date}2026-01-01\r")
+  expect user.entries() == [entered[0], entered[2], entered[1]]
+  _ = user.press("uu")
+  expect user.entries() == entered
+}
+
 // A form knows its entry by position, so it would overwrite another if the list changed under it.
 test "no key or click changes the entries behind an open form" {
   var user = Driver([])
