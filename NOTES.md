@@ -1,8 +1,5 @@
 # Notes
 
-## Open questions
-- **Should a table count as private when only its folder or an access list makes it so?** Only the file's mode is looked at. So a file with mode 644 in a private folder has a copy with mode 644, even in a public one. Counting folders would make nearly every copy under a private home folder private.
-
 ## Rules that must always hold
 1. Shares are whole numbers, and every round's holdings add up to its total.
 2. A round takes no share away from anyone. Its investor gets the shares they paid for, and the reserve is at least what was required.

@@ -44,7 +44,7 @@ Changes are saved as you make them. If a save fails, the screen says "Not saved"
 
 To try another offer, press `c` and name a new file. Changes are then saved there, and the file that you came from keeps the table as it was. The line with the tabs names the file that you're in. A copy never replaces a file, so a name that's taken is refused. If the old file has gone, can't be read or has been changed by another program, the copy is still made, and the screen says that the old file doesn't hold this table, and why.
 
-A copy has mode 600, so that only you can read it, unless everyone may read the old file or that was never created. Then it has the permissions of any new file.
+A copy has mode 600, so that only you can read it, unless everyone may read the old file or that was never created. Then it has the permissions of any new file. Only a file's own mode makes it private, and not its folder or an access list. So a file with mode 644 in a private folder has a copy with mode 644, even in a public one.
 
 ## How it counts
 - **Shares** are owned outright from the start. **Options** are earned monthly, after a cliff, and may have an exercise price. The grid counts them all, earned or not, and the line under it gives their owner's worth after exercise costs too.
