@@ -15,6 +15,14 @@ pub const home = "\x1b[H"
 pub const escape = "\x1b"
 pub const clear = "\x15"
 
+// The keys that select an entry in the list.
+pub fn select(row: Int) -> Text { "2{home}{down.repeat(row)}" }
+
+// The keys that change the example's Series A, and the price of a sale that has been entered.
+pub fn value_series_a_at(valuation: Str) -> Text { "{select(5)}\r{down}{down}{clear}{valuation}\r" }
+
+pub fn sell_for(price: Str) -> Text { "p{clear}{price}\r" }
+
 pub data Driver { state: App, session: ui.Session, file_name: Text = "t.json" }
 
 pub fn Driver.new(entries: List<Entry>, size: (Int, Int) = (80, 24)) -> Driver {

@@ -1,74 +1,33 @@
-// These tests run whole copies of the program on a simulated machine.
+// These tests work in one window at a time, with the whole program on a simulated machine.
 import random
 import time
-import extra/tui
-import server/scenarios { HostProcess, main_host, read_file, start_command, wait, write_file }
+import server/scenarios { main_host, read_file, wait, write_file }
 import ./amounts { Usd }
 import ./app { Version }
 import ./cases { random_entry }
-import ./driver { clear, down, escape, home }
+import ./driver { clear, down, escape, select }
 import ./entries { Entry }
 import ./fixtures { day, trimmed }
 import ./form { Form }
 import ./history { History, Impossible }
+import ./machine { open_window, press, screen_of, tabs_of }
 import ./main
 import ./sale { Sale }
 import ./storage
 
 const saved_example: [u8] = embed "samples/example.json"
 
-pub fn start_on(arguments: Str) -> HostProcess {
-  program = start_command(arguments, has_terminal: true)
-  wait(1s)
-  program
-}
-
-fn start_copy() -> HostProcess { start_on("offer.json") }
-
-// Types the keys, and leaves time for a save.
-pub fn press(program: HostProcess, keys: Str) {
-  program.type_text(keys)
-  wait(1s)
-}
-
-pub fn screen_of(program: HostProcess) -> Text {
-  var pane = tui.Pane.new(80, 24, 0)
-  _ = pane.push(program.terminal_output().bytes)
-  pane.frame(0).text()
-}
-
-test "of two copies that are changed at once, one saves and the other says that it can't"
-    with scenarios {
-  scenarios.run(main.main, autostart: false, () => {
-    copies = [start_copy(), start_copy()]
-    names = ["Ada", "Ben"]
-    for at, program in copies { program.type_text("s{names[at]}\r100\r") }
-    wait(1s)
-
-    saved = read_file("offer.json") else panic("neither saved")
-    (winner, loser) = if saved.contains("Ada") { (0, 1) } else { (1, 0) }
-    expect saved.contains(names[winner]) and not saved.contains(names[loser])
-    expect not screen_of(copies[winner]).contains("Not saved")
-    expect screen_of(copies[loser]).contains("Not saved: another program has changed the file")
-
-    for program in copies { press(program, "q") }
-    expect copies[winner].exit_code() == 0 and read_file("offer.json") == saved
-    expect copies[loser].exit_code() == 1
-    expect copies[loser].stdout().contains("\"owner\": \"{names[loser]}\"")
-  })
-}
-
 test "a save is tried again until it works, and then the warning goes" with scenarios {
   scenarios.run(main.main, autostart: false, () => {
-    program = start_copy()
-    press(program, "sAda\r100\r")
+    window = open_window("offer.json")
+    press(window, "sAda\r100\r")
     free_bytes = main_host().edit_disk(disk => replace(edit disk.free_bytes, 0))
-    press(program, "sBen\r50\r")
-    expect screen_of(program).contains("Not saved")
+    press(window, "sBen\r50\r")
+    expect screen_of(window).contains("Not saved")
 
     main_host().edit_disk(disk => { disk.free_bytes = free_bytes })
     wait(1s)
-    expect not screen_of(program).contains("Not saved")
+    expect not screen_of(window).contains("Not saved")
     expect read_file("offer.json")?.contains("Ben") == true
   })
 }
@@ -77,14 +36,14 @@ test "a file that an earlier build saved is shown on every screen, and left as i
     with scenarios {
   scenarios.run(main.main, autostart: false, () => {
     write_file("offer.json", saved_example)
-    program = start_copy()
-    expect screen_of(program).contains("Ada: 40.00% → 27.63%")
-    press(program, "vv2")
-    expect screen_of(program).contains("240,000 options over 48 months, 12-month cliff")
-    press(program, "3")
-    expect screen_of(program).contains("$2,882,882.88")
-    press(program, "q")
-    expect program.exit_code() == 0 and read_file("offer.json") == saved_example.utf8()
+    window = open_window("offer.json")
+    expect screen_of(window).contains("Ada: 40.00% → 27.63%")
+    press(window, "vv2")
+    expect screen_of(window).contains("240,000 options over 48 months, 12-month cliff")
+    press(window, "3")
+    expect screen_of(window).contains("$2,882,882.88")
+    press(window, "q")
+    expect window.exit_code() == 0 and read_file("offer.json") == saved_example.utf8()
   })
 }
 
@@ -102,11 +61,11 @@ const saved_with_odd_entries = `
 test "an earlier build's file opens with all its shares, however odd its names" with scenarios {
   scenarios.run(main.main, autostart: false, () => {
     write_file("offer.json", saved_with_odd_entries)
-    program = start_copy()
-    press(program, "v")
-    expect screen_of(program).contains("1,100,000")
-    press(program, "p10m\r2027-01-08\r")
-    rows = screen_of(program).lines().filter(line => line.contains("  $"))
+    window = open_window("offer.json")
+    press(window, "v")
+    expect screen_of(window).contains("1,100,000")
+    press(window, "p10m\r2027-01-08\r")
+    rows = screen_of(window).lines().filter(line => line.contains("  $"))
     expect rows.size == 4
     expect rows[0].starts_with(" Ada ") and rows[0].contains("$9,500,000.00")
     expect rows[1].starts_with("    ") and rows[1].contains("$500,000.00")
@@ -117,46 +76,44 @@ test "an earlier build's file opens with all its shares, however odd its names" 
 test "an exercise price can be added to an earlier build's file, undone, and kept" with scenarios {
   scenarios.run(main.main, autostart: false, () => {
     write_file("offer.json", saved_example)
-    program = start_copy()
+    window = open_window("offer.json")
     charge_dana = "{select(4)}\r{down.repeat(5)}{clear}0.30\r3"
-    press(program, charge_dana)
+    press(window, charge_dana)
     for amount in [
       "$0.7223", "$2,889,369.37", "$1,993,664.86", "$101,127.93", "$15,837.84", "$10,000,000.00",
     ] {
-      expect screen_of(program).contains(amount)
+      expect screen_of(window).contains(amount)
     }
 
-    press(program, "{down.repeat(4)}o")
-    expect screen_of(program).contains("above a sale price of $12,070,000.")
-    press(program, escape)
-    press(program, "u")
-    expect screen_of(program).contains("$27,027.03")
-    press(program, "{charge_dana}q")
-    expect program.exit_code() == 0
+    press(window, "{down.repeat(4)}o")
+    expect screen_of(window).contains("above a sale price of $12,070,000.")
+    press(window, escape)
+    press(window, "u")
+    expect screen_of(window).contains("$27,027.03")
+    press(window, "{charge_dana}q")
+    expect window.exit_code() == 0
 
-    reopened = start_copy()
+    reopened = open_window("offer.json")
     press(reopened, "3")
     expect screen_of(reopened).contains("$15,837.84")
   })
 }
 
-pub fn tabs_of(program: HostProcess) -> Text { screen_of(program).lines()[0] }
-
 test "the line with the tabs names the file on every screen" with scenarios {
   scenarios.run(main.main, autostart: false, () => {
-    program = start_copy()
+    window = open_window("offer.json")
     for keys in ["", "e", "2", "3", "p", "1m\r\r"] {
-      press(program, keys)
-      expect tabs_of(program).contains(" offer.json")
+      press(window, keys)
+      expect tabs_of(window).contains(" offer.json")
     }
   })
 }
 
 test "a date that's left blank is today's" with scenarios {
   scenarios.run(main.main, autostart: false, () => {
-    program = start_copy()
-    press(program, "ep1m\r\r")
-    expect screen_of(program).contains("A sale for $1,000,000 on {time.date(Clock.now())}")
+    window = open_window("offer.json")
+    press(window, "ep1m\r\r")
+    expect screen_of(window).contains("A sale for $1,000,000 on {time.date(Clock.now())}")
   })
 }
 
@@ -232,8 +189,6 @@ fn Versions.act(edit self, action: Action) -> Text {
   keys
 }
 
-pub fn select(row: Int) -> Text { "2{home}{down.repeat(row)}" }
-
 fn renamed(take entry: Entry, name: Str) -> Entry {
   match edit entry {
     :shares(shares) => shares.owner = name
@@ -246,13 +201,13 @@ fn renamed(take entry: Entry, name: Str) -> Entry {
 
 fn check_session(actions: [Action]) {
   empty = Version { history: Frozen.of(History.empty()), sale: none }
-  var program = start_copy(), versions = Versions { all: [empty] }
+  var window = open_window("offer.json"), versions = Versions { all: [empty] }
   for action in actions {
-    press(program, versions.act(action))
-    press(program, escape)  // A refused form stays open.
+    press(window, versions.act(action))
+    press(window, escape)  // A refused form stays open.
     if action is :kill {
-      program.signal(:kill)
-      program = start_on(versions.file)
+      window.signal(:kill)
+      window = open_window(versions.file)
     }
 
     var expected = copy versions.left_behind

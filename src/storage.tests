@@ -50,7 +50,7 @@ test "a file that can't be read isn't taken for an empty table" {
   expect open("t.json") fails Failure { .. }
 }
 
-test "another copy's return to an earlier table isn't overwritten" {
+test "another window's return to an earlier table isn't overwritten" {
   var mine = open("t.json").0
   mine.save(sold_for(1))
   mine.save(sold_for(2))
@@ -86,12 +86,12 @@ fn save_at_once(files: [TableFile; 2]) -> List<u8> {
   [u8(0), 1].filter(index => outcomes[index])
 }
 
-test "of two copies that save at once, one is refused and the other's table is kept" {
+test "of two windows that save at once, one is refused and the other's table is kept" {
   saved = save_at_once([open("t.json").0, open("t.json").0])
   expect saved.size == 1 and open("t.json").1 == sold_for(saved[0])
 }
 
-test "on a failing disk too, a save that succeeded isn't overwritten by another copy" {
+test "on a failing disk, a save that succeeded isn't overwritten by another window" {
   files = [open("t.json").0, open("t.json").0]
   saved = simulate(() => save_at_once(files))
   for index in saved { expect open("t.json").1 == sold_for(index) }
