@@ -2,6 +2,7 @@
 import file_details
 import io
 import server/scenarios { HostProcess, main_host, read_file, remove_file, wait, write_file }
+import ./disk { Mishap, mode_of }
 import ./driver { clear, down, escape, left, select, sell_for, value_series_a_at }
 import ./machine {
   file_names, open_window, opens_with, press, quit, screen_of, start_example, tabs_of,
@@ -51,23 +52,11 @@ test "a copy can be copied" with scenarios {
   })
 }
 
-fn set_mode(file: Str, mode: Int) {
-  main_host().edit_disk(disk => with Fs, Disk, FileInfo, FileControl = edit disk {
-    file_details.chmod("./{file}", mode)
-  })
-}
-
-fn mode_of(file: Str) -> Int? {
-  main_host().edit_disk(disk => with Fs, Disk, FileInfo, FileControl = edit disk {
-    file_details.metadata("./{file}", follow: true)?.mode
-  })
-}
-
 test "copies of a private table are private, and those of a public one aren't" with scenarios {
   scenarios.run(main.main, autostart: false, () => {
     (mode, mode_of_copies) = each((0o600, 0o600), (0o640, 0o600), (0o644, 0o644))
     window = start_example("first.json")
-    set_mode("first.json", mode)
+    file_details.chmod("first.json", mode)
     press(window, "csecond.json\r")
     press(window, sell_for("15m"))
     press(window, "cthird.json\r")
@@ -207,38 +196,8 @@ test "a window that has made a copy goes on just like one that hasn't" with scen
   })
 }
 
-// What can happen to a file behind the program's back, and what a copy should then give as why.
-table Mishap    | reason: Str {
-  nothing       | ""
-  removed       | "it has gone"
-  overwritten   | "another program has changed the file"
-  emptied       | "another program has changed the file"
-  locked        | "it can't be read"
-  made_a_folder | "it can't be read"
-  made_a_pipe   | "it can't be read"
-}
-
-fn Mishap.befall_first_file(self) {
-  if self is :removed | :made_a_folder | :made_a_pipe and read_file("first.json") is not none {
-    remove_file("first.json")
-  }
-
-  match self {
-    :nothing | :removed => {}
-    :overwritten => write_file("first.json", `{"entries": []}`)
-    :emptied => write_file("first.json", "")
-    :locked => main_host().edit_disk(disk => { disk.denied = ["first.json"] })
-    :made_a_folder => main_host().edit_disk(disk => { disk.folders["first.json"] = true })
-    :made_a_pipe => main_host().edit_disk(disk => with Fs, Disk, FileInfo, FileControl = edit disk {
-      file_details.make_pipe("first.json", 0o644)
-    })
-  }
-}
-
 fn stat_of_first_file() -> io.Stat? {
-  main_host().edit_disk(disk => with Fs, Disk, FileInfo, FileControl = edit disk {
-    io.stat("first.json") catch _ { none }
-  })
+  io.stat("first.json") catch _ { none }
 }
 
 test "after any mishap, a copy is made, and warns unless the old file holds the table or never was"
@@ -246,13 +205,13 @@ test "after any mishap, a copy is made, and warns unless the old file holds the 
   scenarios.run(main.main, autostart: false, () => {
     (mishap, was_saved, has_change) = (each(Mishap.all), each(false, true), each(false, true))
     window = if was_saved { start_example("first.json") } else { open_window("first.json") }
-    mishap.befall_first_file()
+    main_host().edit_disk(disk => mishap.befall(edit disk, "first.json"))
     before = stat_of_first_file()
     press(window, "{if has_change { "sZed\r7\r" } else { "" }}csecond.json\r")
 
     screen = screen_of(window).words().list().join(" ")
     was_never_created = not was_saved and mishap is :nothing | :removed
-    is_held = mishap is not :locked and read_file("first.json") == read_file("second.json")
+    is_held = mishap is not :out_of_reach and read_file("first.json") == read_file("second.json")
     expect screen.contains("Saved a copy. You're now working in second.json.")
     expect screen.contains("doesn't hold this table") == not (is_held or was_never_created)
     if not has_change {

@@ -3,6 +3,7 @@ import sim
 import system { FakeDisk, FakeLog }
 import tasks
 import ./amounts { Usd }
+import ./disk { Mishap, mode_of }
 import ./example
 import ./fixtures { day }
 
@@ -75,11 +76,22 @@ test "an edited file that breaks a rule is refused" {
   expect open("t.json") fails Failure { .. }
 }
 
-// Each file saves a sale whose price is its index. Returns the indexes of those that succeeded.
-fn save_at_once(files: [TableFile; 2]) -> List<u8> {
+type Write = save | save_copy
+
+// Two windows that have both opened t.json write at once, each a sale whose price is its index. A
+// copy goes to u.json. Returns the indexes of those that succeeded.
+fn write_at_once(opened: TableFile, write: Write) -> List<u8> {
   outcomes = tasks.map([u8(0), 1], index => {
-    var file = copy files[index]
-    file.save(sold_for(index)) catch Failure(_) { return false }
+    var file = copy opened
+    {
+      match write {
+        :save => file.save(sold_for(index))
+        :save_copy => _ = file.save_copy("u.json", sold_for(index))
+      }
+    } catch Failure(_) {
+      return false
+    }
+
     true
   })
 
@@ -87,13 +99,13 @@ fn save_at_once(files: [TableFile; 2]) -> List<u8> {
 }
 
 test "of two windows that save at once, one is refused and the other's table is kept" {
-  saved = save_at_once([open("t.json").0, open("t.json").0])
+  saved = write_at_once(open("t.json").0, :save)
   expect saved.size == 1 and open("t.json").1 == sold_for(saved[0])
 }
 
 test "on a failing disk, a save that succeeded isn't overwritten by another window" {
-  files = [open("t.json").0, open("t.json").0]
-  saved = simulate(() => save_at_once(files))
+  file = open("t.json").0
+  saved = simulate(() => write_at_once(file, :save))
   for index in saved { expect open("t.json").1 == sold_for(index) }
 }
 
@@ -177,25 +189,14 @@ test "a table can be copied when its own file is out of reach" {
   expect open("u.json").1 == sold_for(1)
 }
 
-// Each task copies a sale whose price is its index. Returns the indexes of those that succeeded.
-fn copy_at_once(file: TableFile) -> List<u8> {
-  outcomes = tasks.map([u8(0), 1], index => {
-    var mine = copy file
-    _ = mine.save_copy("u.json", sold_for(index)) catch Failure(_) { return false }
-    true
-  })
-
-  [u8(0), 1].filter(index => outcomes[index])
-}
-
 test "of two copies to one name at once, one is refused and the other is kept" {
-  saved = copy_at_once(open("t.json").0)
+  saved = write_at_once(open("t.json").0, :save_copy)
   expect saved.size == 1 and open("u.json").1 == sold_for(saved[0])
 }
 
 test "on a failing disk, a copy is whole or absent, and one that succeeded lasts" {
   file = open("t.json").0
-  saved = simulate(() => copy_at_once(file))
+  saved = simulate(() => write_at_once(file, :save_copy))
   Disk.restart(Sim.below(9))
   for index in saved { expect open("u.json").1 == sold_for(index) }
   if io.exists("u.json") { expect [sold_for(0), sold_for(1)].has(open("u.json").1) }
@@ -305,8 +306,6 @@ test "after a save fails at any point, a window knows its own table from another
 // The modes that a file's owner can read and write.
 type Mode = Int where 0o600 <= it <= 0o777
 
-fn mode_of(path: Path) -> Int? { file_details.metadata(path, follow: true)?.mode }
-
 // This includes the hidden files that a save writes first.
 fn files_open_to_others(take disk: FakeDisk) -> List<Text> {
   with Fs, Disk, FileInfo, FileControl = edit disk {
@@ -315,47 +314,62 @@ fn files_open_to_others(take disk: FakeDisk) -> List<Text> {
   }
 }
 
-type Mishap = nothing | removed | removed_and_saved_again | made_a_folder | out_of_reach
+// Opens a table, and then gives its file that mode and that mishap. Returns the disk after those.
+fn open_before(mishap: Mishap, mode: Mode, is_linked: Bool) -> (TableFile, FakeDisk) {
+  var disk = FakeDisk.new()
+  file = with Fs, Disk, FileInfo, FileControl = edit disk {
+    io.save("t.json", encode(sold_for(1)))
+    file_details.make_symlink("t.json", "link")
+    opened = open(if is_linked { "link" } else { "t.json" }).0
+    file_details.chmod("t.json", mode)
+    opened
+  }
+
+  mishap.befall(edit disk, "t.json")
+  if mishap is :out_of_reach { mishap.befall(edit disk, "link") }
+  (file, disk)
+}
 
 // `moment` counts the changes to the disk before it's looked at, partway through the work.
-fn check_copies_of(mode: Mode, mishap: Mishap, is_linked: Bool, moment: Int) {
+fn check_copies_of(mode: Mode, mishap: Mishap, is_saved_again: Bool, is_linked: Bool, moment: Int) {
   run_as_written()
-  io.save("t.json", encode(sold_for(1)))
-  file_details.make_symlink("t.json", "link")
-  var file = open(if is_linked { "link" } else { "t.json" }).0
-  file_details.chmod("t.json", mode)
-  if mishap is :removed | :removed_and_saved_again | :made_a_folder { io.remove("t.json") }
-  if mishap is :made_a_folder { io.make_folders("t.json") }
-  if mishap is :out_of_reach { Fs.denied = ["t.json", "link"] }
+  var (file, disk) = open_before(mishap, mode, is_linked)
+  disk.snapshot_at = moment
+  is_public = not mishap.removes_file()
+    and mishap is not :out_of_reach
+    and [0o400, 0o040, 0o004].all(bit => (mode & bit) != 0)
 
-  Fs.snapshot_at = moment
-  if mishap is :removed_and_saved_again { file.save(sold_for(1)) }
-  var second = file.save_copy("u.json", sold_for(1))
-  second.save(sold_for(2))
-  _ = second.save_copy("v.json", sold_for(2))
+  with Fs, Disk, FileInfo, FileControl = edit disk {
+    if is_saved_again and mishap is :removed { file.save(sold_for(1)) }
+    var second = file.save_copy("u.json", sold_for(1))
+    second.save(sold_for(2))
+    _ = second.save_copy("v.json", sold_for(2))
+    expected = if is_public { 0o644 } else { 0o600 }
+    expect mode_of("u.json") == expected and mode_of("v.json") == expected
+  }
 
-  is_public = mishap is :nothing and [0o400, 0o040, 0o004].all(bit => (mode & bit) != 0)
-  expected = if is_public { 0o644 } else { 0o600 }
-  expect mode_of("u.json") == expected and mode_of("v.json") == expected
-  if not is_public and Fs.has_snapshot() {
-    is_original = mishap is :nothing | :out_of_reach
-    expect files_open_to_others(Fs.at_snapshot()).all(name => is_original and name == "t.json")
+  if not is_public and disk.has_snapshot() {
+    is_original = not mishap.removes_file()
+    expect files_open_to_others(disk.at_snapshot()).all(name => is_original and name == "t.json")
   }
 }
 
 test "unless everyone may read a table's file, nobody else can ever read what's made from it" (
   mode: Mode,
   mishap: Mishap,
+  is_saved_again: Bool,
   is_linked: Bool,
   moment: u8,
 ) {
-  check_copies_of(mode, mishap, is_linked, moment % 32)
+  check_copies_of(mode, mishap, is_saved_again, is_linked, moment % 32)
 }
 
-test "that's so at each moment, whatever happens to the file" {
+test "what's made from a private table is private at each moment, whatever happens to its file" {
+  mishap = each(Mishap.all)
   check_copies_of(
     each(0o600, 0o604, 0o644),
-    each(Mishap.all),
+    mishap,
+    is_saved_again: mishap is :removed and each(false, true),
     is_linked: false,
     moment: each(0..32),
   )
