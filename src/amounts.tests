@@ -25,7 +25,11 @@ test "a percentage is from 0 to 100" {
   expect parse_percent(each("100.01", "-1", "0.125", "0.01k")) is none
 }
 
-test "what's shown can be typed back" (amount: Money, count: Count, share: Percent) {
+test "any money, count or percentage that's shown can be typed back" (
+  amount: Money,
+  count: Count,
+  share: Percent,
+) {
   expect parse_money(dollars(amount)) == amount
   expect parse_count(count.with_commas()) == count
   expect parse_percent(percent(share)) == share

@@ -49,7 +49,7 @@ test "no character that shows nothing makes another owner, wherever it is" {
   }
 }
 
-test "nor does any run of spaces, though a space isn't the same as none" {
+test "any run of spaces in a name counts as one space, but not as none" {
   spaces = chars_with("White_Space")
   for one in spaces {
     for other in spaces {
@@ -59,12 +59,12 @@ test "nor does any run of spaces, though a space isn't the same as none" {
   }
 }
 
-test "any other character does" (extra: Char) {
+test "any character that shows makes a name another owner's" (extra: Char) {
   shows = not extra.is_space() and not unicode.is_default_ignorable(extra)
   expect (owners_of(["Ada Lee", "Ada Lee{extra}"]).size == 2) == shows
 }
 
-test "case follows Unicode's default, and accents count" {
+test "a name's case follows Unicode's default, and its accents count" {
   expect owners_of(["Yılmaz", "YILMAZ", "yilmaz", "Zoé", "Zoe"])
     == ["Yılmaz", "YILMAZ", "Zoé", "Zoe"]
 }

@@ -55,7 +55,7 @@ test "a copy's name can't be blank, or a lone dash" {
   }
 }
 
-test "opening an entry and saving it changes nothing" {
+test "opening one of the example's entries and saving it changes nothing" {
   for index, entry in example.all_entries() {
     expect Form.for_entry(entry, index, today).answer() == :entry(entry)
   }
@@ -73,7 +73,7 @@ fn has_blank_name(entry: Entry) -> Bool {
   )
 }
 
-test "that's so of any entry whose names show, apart from the spaces around them" (entry: Entry) {
+test "opening any entry and saving it only trims its names, unless one is blank" (entry: Entry) {
   answer = some(Form.for_entry(entry, 0, today).answer()) catch _ { none }
   expect answer == if has_blank_name(entry) { none } else { Answer.entry(trimmed(entry)) }
 }

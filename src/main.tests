@@ -22,7 +22,7 @@ test "q quits, and the terminal is put back" {
   expect Stdout.out.contains("Owner")
 }
 
-test "Ctrl-C isn't a success" {
+test "Ctrl-C exits with 130" {
   run_as_written()
   Stdin.after(1s, "\x03")
   expect main() == 130
@@ -35,7 +35,7 @@ test "the terminal is put back after SIGTERM" {
   expect Terminal.mode is :normal and Signals.exit_signal == :term
 }
 
-test "it says so if there's no terminal" {
+test "with no terminal, the program says so and exits with 1" {
   Terminal.attached = false
   expect main() == 1 and Log.lines.any(line => line.contains("can't use the terminal"))
 }

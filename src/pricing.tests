@@ -2,7 +2,7 @@ import ./amounts { Usd }
 
 const offer = Terms { valuation: 8_000_000, investment: 2_000_000, reserve: 10 }
 
-test "the investor gets 20% and the reserve 10%, which leaves the owners 70%" {
+test "$2m on $8m with a 10% reserve gives the investor 20%, and leaves the owners 70%" {
   expect offer.new_shares(7_000_000, 0)
     == NewShares { for_investor: 2_000_000, for_reserve: 1_000_000 }
 }

@@ -59,11 +59,13 @@ fn compare_sale(past: History, sale: Sale, at_sale: Company) {
 
 const fixed_cases = 500
 
-test "entries lead to exactly the model's refusals, stages and payouts" {
+test "the fixed cases lead to exactly the model's refusals, stages and payouts" {
   compare_with_model(u32(each(0..fixed_cases)))
 }
 
-test "so do the entries from any other seed" (seed: u32) { compare_with_model(seed) }
+test "any seed's entries lead to exactly the model's refusals, stages and payouts" (seed: u32) {
+  compare_with_model(seed)
+}
 
 test "the fixed cases reach each kind of outcome" {
   var outcomes = Map<Text, Int>()

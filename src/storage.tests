@@ -23,7 +23,7 @@ test "a table is the same after it's saved and opened" {
   expect open("t.json").1 == sold_for(1)
 }
 
-test "so is any table or its copy, whatever its names, dates and amounts" (
+test "any table or its copy opens as it was saved, whatever its names, dates and amounts" (
   entries: List<Entry>,
   sale: Sale?,
 ) {
@@ -168,7 +168,7 @@ test "a file can't be its own copy, however it's spelled and whether or not it e
   expect Fs.files == before
 }
 
-test "nor by a name that only leads to it once it's written, and it can still be saved" {
+test "a copy that turns out to be the current file is refused, and that file can still be saved" {
   if each(false, true) {
     Fs.ignores_case = true
   } else {

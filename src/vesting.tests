@@ -1,6 +1,6 @@
 import ./fixtures { day }
 
-test "four years with a one-year cliff" {
+test "a four-year grant earns a quarter at its one-year cliff, and the rest monthly" {
   schedule = Schedule { start: day("2025-03-15"), months: 48, cliff_months: 12 }
   expect schedule.earned(4800, day("2020-01-01")) == 0
   expect schedule.earned(4800, day("2026-03-14")) == 0
@@ -36,7 +36,7 @@ test "a cliff or an end that's beyond the calendar never comes" {
   expect Schedule { start, months: most, cliff_months: 0 }.earned(most, last) == 11
 }
 
-test "it matches walking through the anniversaries" (
+test "the options earned are those found by walking through the anniversaries" (
   options: u32,
   start_offset: u8,
   cliff_months: u8,

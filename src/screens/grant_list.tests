@@ -27,7 +27,7 @@ test "the price that a grant needs covers the investors' refund" {
   expect user.press("p4m\r2025-01-01\r{down}o").contains("above a sale price of $4,100,000.")
 }
 
-test "it says so if the selected row has no grants" {
+test "o says so if the selected row has no grants" {
   var user = Driver(two_grants())
   expect user.press("p1m\r\ro").contains("Ada has no grants up to that date.")
   _ = user.press(escape)
@@ -60,7 +60,7 @@ test "Up and Down scroll through many grants" {
   for year in reverse 1990..2019 { expect user.press(up).contains("{year}-01-01 100 earned") }
 }
 
-test "the largest amounts are whole at 80 by 24" {
+test "a grant's largest amounts are whole at 80 by 24" {
   most = Int.max_value()
   var user = Driver([
     shares_for("Ada", most - 100),

@@ -49,7 +49,7 @@ test "an owner with an exercise price is also given their worth after its cost" 
   expect user.press(left).contains("Dana: 12.50%, 100,000 options. Start:")
 }
 
-test "that worth counts shares and unearned options, and no grant below zero" {
+test "the worth after exercise costs counts shares and unearned options, and no grant below zero" {
   var user = Driver([
     shares_for("Ada", 600),
     grant_for("Ada", 100, "2024-12-01", exercise_price: 2.995),
@@ -95,7 +95,7 @@ test "rounds that don't fit are on another page" {
   expect user.press(right).contains("← 3 more")
 }
 
-test "a narrow screen keeps the whole of each amount" {
+test "a narrow screen keeps the whole of each amount in the grid" {
   var user = Driver(example.all_entries(), size: (32, 24))
   expect user.press("vv").contains("Ada $8,842,105")
 }

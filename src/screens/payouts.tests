@@ -74,7 +74,7 @@ test "the share value is what's left after a refund, and Shares counts unpaid op
   expect screen.contains("share value is $2.8571.") and screen.contains("Dana 100,000 - - $0.00")
 }
 
-test "the longest explanation is whole at 80 by 24" {
+test "a sale's longest explanation is whole at 80 by 24" {
   half = Usd.units(1 << 62)
   entries: List<Entry> = [
     shares_for("Ada", 1 << 60),
@@ -100,12 +100,12 @@ test "a sale that's moved through February and back pays what it did before" {
   expect user.press(right) == screen
 }
 
-test "the date stops at the end of the calendar" {
+test "the sale's date stops at the end of the calendar" {
   var user = Driver(example.all_entries())
   expect user.press("p0\r9999-12-31\r{right}").contains("A sale for $0 on 9999-12-31")
 }
 
-test "it says so if there's nobody to pay" {
+test "the sale says so if there's nobody to pay" {
   var user = Driver([grant_for("Cy", 100, "2027-01-01")])
   expect user.press("p1m\r\r").contains("nobody to pay")
 }
