@@ -66,6 +66,18 @@ test "copies of a private table are private, and those of a public one aren't" w
   })
 }
 
+test "a private folder doesn't make the copy of a public file private" with scenarios {
+  scenarios.run(main.main, autostart: false, () => {
+    io.make_folders("private")
+    io.make_folders("public")
+    file_details.chmod("private", 0o700)
+    window = start_example("private/first.json")
+    expect mode_of("private/first.json") == 0o644 and mode_of("public") == 0o755
+    press(window, "cpublic/second.json\r")
+    expect mode_of("public/second.json") == 0o644
+  })
+}
+
 test "a copy goes in the folder that's named, and is shown without it" with scenarios {
   scenarios.run(main.main, autostart: false, () => {
     main_host().edit_disk(disk => { disk.folders["offers"] = true })

@@ -1,16 +1,17 @@
 // These tests work in one window at a time, with the whole program on a simulated machine.
 import random
 import time
-import server/scenarios { main_host, read_file, wait, write_file }
+import server/scenarios { main_host, read_file, remove_file, wait, write_file }
 import ./amounts { Usd }
 import ./app { Version }
 import ./cases { random_entry }
-import ./driver { clear, down, escape, select }
+import ./disk { mode_of }
+import ./driver { clear, down, escape, left, right, select, sell_for }
 import ./entries { Entry }
 import ./fixtures { day, trimmed }
 import ./form { Form }
 import ./history { History, Impossible }
-import ./machine { open_window, press, screen_of, tabs_of }
+import ./machine { open_window, press, quit, screen_of, start_example, tabs_of }
 import ./main
 import ./sale { Sale }
 import ./storage
@@ -70,6 +71,73 @@ test "an earlier build's file opens with all its shares, however odd its names" 
     expect rows[0].starts_with(" Ada ") and rows[0].contains("$9,500,000.00")
     expect rows[1].starts_with("    ") and rows[1].contains("$500,000.00")
     expect rows[2].starts_with(" Dana ") and rows[2].contains("$0.00")
+  })
+}
+
+const saved_with_blank_name = `
+  {"entries": [
+    {"shares": {"owner": "Ada", "count": 900000}},
+    {"shares": {"owner": "\u200b", "count": 100000}}
+  ]}
+  `
+
+test "a saved entry with a blank name can only be edited by giving it a name" with scenarios {
+  scenarios.run(main.main, autostart: false, () => {
+    write_file("offer.json", saved_with_blank_name)
+    window = open_window("offer.json")
+    press(window, "{select(1)}\r{down}{clear}200,000\r")
+    expect screen_of(window).contains("Enter a name.") and screen_of(window).contains("200,000")
+
+    press(window, "{clear}ada\r1v")
+    screen = screen_of(window).words().list().join(" ")
+    expect screen.contains("Owner Start Ada 1,100,000 Hiring reserve - Total 1,100,000")
+  })
+}
+
+test "a file whose entries can't take effect is left alone, and the program says why"
+    with scenarios {
+  scenarios.run(main.main, autostart: false, () => {
+    only_a_round = `
+      {"entries": [{"round": {"name": "Seed", "investor": "Fund", "date": "2025-01-01",
+        "terms": {"valuation": 8000000, "investment": 2000000, "reserve": 10}}}]}
+      `
+    write_file("offer.json", only_a_round)
+    window = open_window("offer.json")
+    expect window.exit_code() == 1 and read_file("offer.json") == only_a_round
+    expect window.terminal_output().trim()
+      == "captable: that file doesn't hold a valid table: "
+        + "Seed wouldn't work: there are no shares before it to put a price on."
+  })
+}
+
+test "started with two files' names, the program exits with 2" with scenarios {
+  scenarios.run(main.main, autostart: false, () => {
+    expect open_window("a.json b.json").exit_code() == 2
+  })
+}
+
+test "a file that was removed is saved again, as a private one" with scenarios {
+  scenarios.run(main.main, autostart: false, () => {
+    quit(start_example("offer.json"))
+    window = open_window("offer.json")
+    expect mode_of("offer.json") == 0o644
+    remove_file("offer.json")
+    press(window, sell_for("15m"))
+    expect not screen_of(window).contains("Not saved") and mode_of("offer.json") == 0o600
+  })
+}
+
+test "a sale that was moved to a short month is saved with the date that's shown" with scenarios {
+  scenarios.run(main.main, autostart: false, () => {
+    window = start_example("offer.json")
+    press(window, "p{down}{clear}2027-03-31\r{left}")
+    quit(window)
+
+    reopened = open_window("offer.json")
+    press(reopened, "3")
+    expect screen_of(reopened).contains("on 2027-02-28")
+    press(reopened, right)
+    expect screen_of(reopened).contains("on 2027-03-28")
   })
 }
 

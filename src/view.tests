@@ -172,6 +172,14 @@ test "c is in the help and opens its form on every screen, and Esc cancels it" {
   expect user.press(escape) == before and user.state.requested_copy is none
 }
 
+test "a click on a tab opens its screen" {
+  var user = Driver(example.all_entries())
+  tabs = user.frame_after("p50m\r\r").text().lines()[0]
+  column = tabs.find_bytes("2 Entries") else panic("there's no such tab")
+  click = "\x1b[<0;{column + 1};1M"  // A terminal counts columns and rows from 1.
+  expect user.press(click).contains("Date Name Terms Start Ada 4,000,000 shares")
+}
+
 fn tabs_line(file_name: Str, columns: Int) -> Text {
   var user = Driver([], size: (columns, 24))
   user.file_name = file_name

@@ -1,6 +1,6 @@
 // These tests open one file in two windows, with the whole program on a simulated machine.
 import server/scenarios { HostProcess, read_file, wait }
-import ./driver { right, value_series_a_at }
+import ./driver { right, sell_for, value_series_a_at }
 import ./machine { open_window, opens_with, press, quit, screen_of, start_example }
 import ./main
 
@@ -87,6 +87,32 @@ test "a window that has found a change doesn't save once that's undone" with sce
     quit_unsaved(b)
     quit(a)
     expect opens_with("first.json", "3", "Ada", "$15,927,945.80")
+  })
+}
+
+test "a window that makes the very change that another has saved says that it can't save"
+    with scenarios {
+  scenarios.run(main.main, autostart: false, () => {
+    (a, b) = two_windows()
+    for window in [a, b] { press(window, sell_for("15m")) }
+    quit_unsaved(b)
+    quit(a)
+  })
+}
+
+test "a change that's undone before another window looks doesn't stop that one's save"
+    with scenarios {
+  scenarios.run(main.main, autostart: false, () => {
+    (a, b) = two_windows()
+    press(a, sell_for("15m"))
+    press(a, "u")
+    press(b, sell_for("20m"))
+    for window in [a, b] {
+      expect not screen_of(window).contains("Not saved")
+      quit(window)
+    }
+
+    expect opens_with("first.json", "3", "Ada", "$5,765,765.77")
   })
 }
 

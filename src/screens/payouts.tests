@@ -29,6 +29,20 @@ test "a small sale shows each investor's refund" {
   expect user.press("u").replace(" Undid the last change.", "") == screen
 }
 
+test "free options for an investor can tip the investors' choice, and lower its payout" {
+  var user = Driver(example.all_entries())
+  before = user.press("p22.4m\r2027-01-08\r")
+  expect before.contains("Investors take their 44.75% ($10,023,986.11)")
+  expect before.contains("Acorn Fund 2,000,000 - $3,567,859.86")
+
+  after = user.press("gAcorn Fund\r50,000\r2026-10-01\r0\r0\r\r")
+  expect after.contains("Investors take their money back")
+  expect after.contains("Acorn Fund 2,050,000 - $2,000,000.00 $2,088,729.87")
+  expect after.contains("Birch Capital 3,619,047 - $8,000,000.00 $8,000,000.00")
+  expect after.contains("Ada 4,000,000 - - $7,098,389.98")
+  expect after.contains("above a price of about $22,435,383.")
+}
+
 fn sold(entries: List<Entry>, price: Str) -> Text {
   var user = Driver(entries)
   user.press("p{price}\r2025-01-01\r")
