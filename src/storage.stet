@@ -19,27 +19,42 @@ pub data Failure { message: Text }
 const changed_by_another = Failure { message: "another program has changed the file" }
 const own_path = Failure { message: "that's the file that you're working in" }
 
-pub type TableFile {
-  pub readonly path: Path,
-  // What this program opened, or last wrote. It's none if the file was never created. A table that
-  // it only tried to write doesn't count, since another program may save the very same one.
-  own_contents: Frozen<List<u8>>?,
-  // Whether a save has found anything else there.
-  is_taken_over: Bool = false,
+// What a window knows of its file.
+type Knowledge =
+  // There was no file to open, and this window hasn't written one.
+  | never_created
+  // What this window opened, or last wrote. A table that it only tried to write doesn't count,
+  // since another program may save the very same one.
+  | own(contents: Frozen<List<u8>>)
+  // A save has found something that another program put there.
+  | taken_over
+
+// The rule for saving: a window only replaces its own contents, or fills a name that's free. Once
+// it has found another's work, its table is out of date, whatever the file later holds.
+fn Knowledge.may_replace(self, found: [u8]?) -> Bool {
+  match self {
+    :never_created => found is none
+    :own(contents) => found is none or found == contents[..]
+    :taken_over => false
+  }
 }
+
+// Whether the file has ever been seen, whoever wrote it. If so, a free name means that it has gone.
+fn Knowledge.has_existed(self) -> Bool { self is not :never_created }
+
+pub type TableFile { pub readonly path: Path, known: Knowledge }
   claim every method {
-    if old @is_taken_over { @is_taken_over }
+    if old @known is :taken_over { @known is :taken_over }
   }
 
 // A file that's missing holds an empty table, and isn't created until the first save.
 pub fn open(path: Path) -> (TableFile, Version) {
-  contents = io.read(path) catch e {
-    if e.reason is not :missing { fail Failure { message: "{e}" } }
-    return (
-      TableFile { path, own_contents: none },
+  found = read_file(path) catch e { fail Failure { message: "{e}" } }
+  contents = found
+    else return (
+      TableFile { path, known: :never_created },
       Version { history: Frozen.of(History.empty()), sale: none },
     )
-  }
 
   version = decode(contents) catch e {
     reason = match e {
@@ -50,7 +65,7 @@ pub fn open(path: Path) -> (TableFile, Version) {
     fail Failure { message: "that file doesn't hold a valid table: {reason}" }
   }
 
-  (TableFile { path, own_contents: Frozen.of(contents) }, version)
+  (TableFile { path, known: :own(Frozen.of(contents)) }, version)
 }
 
 // The name to show, without its folders.
@@ -61,7 +76,7 @@ pub fn TableFile.name(self) -> Text {
 // Refuses to overwrite what someone else has put in the file, and from then on refuses every time.
 pub fn TableFile.save(edit self, version: Version) {
   claim if succeeds { io.update returned _ or io.update_private returned _ }
-  claim if old @is_taken_over {
+  claim if old @known is :taken_over {
     fails and io.update never called and io.update_private never called
   }
 
@@ -71,59 +86,75 @@ pub fn TableFile.save(edit self, version: Version) {
   claim before io.update_private(written) { identical(written, old @path) }
   claim identical(@path, old @path)
 
-  if @is_taken_over { fail changed_by_another }
+  if @known is :taken_over { fail changed_by_another }
   contents = contents_for(version)
-  var has_begun = false
-  @update(contents[..], edit has_begun) catch e {
-    io.Error(problem) = e else {
-      @is_taken_over = true
-      fail changed_by_another
-    }
+  var may_have_written = false
+  @update(found => {
+    if not @known.may_replace(found) { fail NotOwn {} }
+    may_have_written = true
+    copy contents[..]
+  }) catch e {
+    match e {
+      NotOwn(_) => {
+        @known = :taken_over
+        fail changed_by_another
+      }
+      io.Error(problem) => {
+        // A write that reports a failure may still have happened. But if the save failed before it
+        // got that far, the same table in the file is another program's.
+        if may_have_written {
+          read_back = read_file(@path) catch _ { none }
+          if read_back == contents[..] { @known = :own(contents) }
+        }
 
-    // A save that reports a failure may still have happened.
-    if has_begun and @holds(contents[..]) { @own_contents = contents }
-    fail Failure { message: "{problem}" }
+        fail Failure { message: "{problem}" }
+      }
+    }
   }
 
-  @own_contents = contents
+  @known = :own(contents)
 }
+
+// A save found something that it may not replace.
+data NotOwn {}
 
 // A file keeps its mode. One that has gone may have been private, so it comes back that way.
-fn TableFile.update(self, bytes: [u8], edit has_begun: Bool) {
-  if @was_created() and io.stat(@path) is none {
-    io.update_private(@path, wait: longest_wait, found => @approve(found, bytes, edit has_begun))
+fn TableFile.update(self, replace: fn([u8]?) -> List<u8> fails NotOwn) {
+  if @known.has_existed() and io.stat(@path) is none {
+    io.update_private(@path, wait: longest_wait, found => replace(found))
   } else {
-    io.update(@path, wait: longest_wait, found => @approve(found, bytes, edit has_begun))
+    io.update(@path, wait: longest_wait, found => replace(found))
   }
 }
 
-// Returns the contents if they may replace what was found.
-fn TableFile.approve(self, found: [u8]?, contents: [u8], edit has_begun: Bool) -> List<u8> {
-  if found is some(bytes) and not @is_own(bytes) { fail changed_by_another }
-  has_begun = true
-  copy contents
-}
-
-// Fails if the file no longer holds what this program opened or last wrote.
+// Fails if the file no longer holds what this window opened or last wrote.
 pub fn TableFile.check(self) {
   claim never uses files except [files.read]
 
-  // Unlike `io.read`, this doesn't wait if the path leads to a pipe.
-  found = file_details.open_regular_file(@path).read_all() catch e {
-    if e.reason is not :missing { fail Failure { message: "it can't be read ({e})" } }
-    if @was_created() { fail Failure { message: "it has gone" } }
-    return
+  found = {
+    refuse_unless_regular(@path)
+    read_file(@path)
+  } catch e {
+    fail Failure { message: "it can't be read ({e})" }
   }
 
-  if not @is_own(found) { fail changed_by_another }
+  if found is none and @known.has_existed() { fail Failure { message: "it has gone" } }
+  if not @known.may_replace(found) { fail changed_by_another }
 }
 
-fn TableFile.was_created(self) -> Bool { @own_contents is not none or @is_taken_over }
+// Returns none if the file is missing.
+fn read_file(path: Path) -> List<u8>? {
+  some(io.read(path)) catch e {
+    if e.reason is :missing { none } else { fail e }
+  }
+}
 
-fn TableFile.is_own(self, bytes: [u8]) -> Bool { @own_contents is some(own) and own[..] == bytes }
-
-fn TableFile.holds(self, bytes: [u8]) -> Bool {
-  (io.read(@path) == bytes) catch _ { false }
+// Fails if something else has taken the file's place, such as a pipe, which a read would wait for.
+fn refuse_unless_regular(path: Path) {
+  _ = file_details.open_regular_file(path) catch e {
+    if e.reason is not :missing { fail e }
+    return
+  }
 }
 
 // Writes a new file, and returns it. Whatever has that name already may be another offer, so it's
@@ -157,17 +188,17 @@ pub fn TableFile.save_copy(edit self, path: Path, version: Version) -> TableFile
 
   // Some names only turn out to be one once the file exists, as on a disk that ignores case.
   if @is_at(path) {
-    @own_contents = contents
+    if @known is not :taken_over { @known = :own(contents) }
     fail own_path
   }
 
-  TableFile { path, own_contents: contents }
+  TableFile { path, known: :own(contents) }
 }
 
 // A file that has gone, or is out of reach, may have been private, whatever has taken its place.
 fn TableFile.is_private(self) -> Bool {
   found = file_details.metadata(@path, follow: true) catch _ { return true }
-  details = found else return @was_created()
+  details = found else return @known.has_existed()
   details.kind is not :file or (details.mode & readable_by_all) != readable_by_all
 }
 
