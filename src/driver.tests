@@ -32,7 +32,7 @@ pub fn Driver.new(entries: List<Entry>, size: (Int, Int) = (80, 24)) -> Driver {
   }
 }
 
-pub fn Driver.entries(self) -> List<Entry> { @state.history.entries }
+pub fn Driver.entries(self) -> List<Entry> { @state.version.history.entries }
 
 pub fn Driver.frame_after(edit self, keys: Str) -> tui.Frame {
   @session.send_keys(keys)

@@ -34,11 +34,11 @@ fn State.save_changes(edit self) {
   claim if succeeds { not @app.has_unsaved_changes }
   claim identical(@file.path, old @file.path)
   claim before App.mark_saved(marked) {
-    last TableFile.save(_, version) returned _ and identical(version, marked.version())
+    last TableFile.save(_, version) returned _ and identical(version, marked.version)
   }
 
   if not @app.has_unsaved_changes { return }
-  @file.save(@app.version())
+  @file.save(@app.version)
   @app.mark_saved()
 }
 
@@ -49,7 +49,7 @@ fn State.move_to_copy(edit self, path: Path) {
 
   // The old file gets its last save first, and the copy is of the table as it stands.
   claim before TableFile.save_copy(_, _, version) {
-    State.save_changes called and identical(version, (old @app).version())
+    State.save_changes called and identical(version, (old @app).version)
   }
 
   // It isn't a change, so there's nothing more to undo, and nothing less.
@@ -57,8 +57,8 @@ fn State.move_to_copy(edit self, path: Path) {
 
   // The table only counts as saved once it's in one file or the other.
   claim before App.mark_saved(marked) {
-    (last TableFile.save(_, kept) returned _ and identical(kept, marked.version()))
-      or (last TableFile.save_copy(_, _, copied) returned _ and identical(copied, marked.version()))
+    (last TableFile.save(_, kept) returned _ and identical(kept, marked.version))
+      or (last TableFile.save_copy(_, _, copied) returned _ and identical(copied, marked.version))
   }
 
   // The old file is only called intact once it has been saved and checked.
@@ -68,10 +68,10 @@ fn State.move_to_copy(edit self, path: Path) {
 
   // The old file keeps the table as it stands. If it can't, a copy is needed all the more.
   var old_file = OldFile.intact
-  @save_changes() catch failure { old_file = :not_saved(failure.message) }
-  new_file = @file.save_copy(path, @app.version())
+  @save_changes() catch failure { old_file = :save_failed(failure.message) }
+  new_file = @file.save_copy(path, @app.version)
   if old_file is :intact {
-    @file.check() catch failure { old_file = :lost(failure.message) }
+    @file.check() catch failure { old_file = :check_failed(failure.message) }
   }
 
   @file = new_file
@@ -127,7 +127,7 @@ pub fn main() -> u8 {
   }
 
   state.save_changes() catch failure {
-    Console.print(storage.encode(state.app.version()))
+    Console.print(storage.encode(state.app.version))
     return report("can't save the table, so it's printed above: {failure.message}")
   }
 

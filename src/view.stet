@@ -60,7 +60,7 @@ fn screen_tabs(edit state: App) {
 }
 
 fn current_screen(edit state: App) {
-  if state.history.entries.is_empty() { return welcome(edit state) }
+  if state.version.history.entries.is_empty() { return welcome(edit state) }
   match state.screen {
     :ownership => ownership.show(edit state)
     :entries => entry_list.show(edit state)
@@ -80,11 +80,11 @@ fn welcome(edit state: App) {
 
 fn shared_keys(edit state: App) {
   var help = List<Run>()
-  if shortcut(edit help, 's', "add shares") { state.add(:shares) }
-  if shortcut(edit help, 'g', "add grant") { state.add(:grant) }
-  if shortcut(edit help, 'r', "add round") { state.add(:round) }
+  if shortcut(edit help, 's', "add shares") { state.open_form(:shares) }
+  if shortcut(edit help, 'g', "add grant") { state.open_form(:grant) }
+  if shortcut(edit help, 'r', "add round") { state.open_form(:round) }
   if shortcut(edit help, 'p', "sale price") { state.edit_sale() }
-  if shortcut(edit help, 'c', "copy") { state.add(:save_copy) }
+  if shortcut(edit help, 'c', "copy") { state.open_form(:save_copy) }
   if shortcut(edit help, 'u', "undo") { state.undo() }
   if shortcut(edit help, 'q', "quit") { ui.quit() }
   ui.styled_text(help)

@@ -41,7 +41,7 @@ test "a number that could be misread is refused at its field, and kept there" {
   )
   var user = Driver([shares_for("Ada", 900_000)])
   screen = user.press(keys)
-  expect user.entries().size == 1 and user.state.sale is none
+  expect user.entries().size == 1 and user.state.version.sale is none
   expect screen.contains(shown) and user.session.focused_name() == field
   expect screen.contains(
     if field is "months" | "cliff" {

@@ -11,7 +11,7 @@ const columns = [
 ]
 
 pub fn show(edit state: App) {
-  listed = state.history.entries
+  listed = state.version.history.entries
   state.selected_entry = ui.table_list(
     "entries",
     columns,

@@ -42,7 +42,7 @@ fn rows_of(past: History) -> List<Row> {
 }
 
 pub fn show(edit state: App) {
-  past = copy state.history
+  past = copy state.version.history
   rows = rows_of(past)
   state.selected_owner = min(state.selected_owner, rows.size - 1)
   ui.with_size((width, height) => {
@@ -64,7 +64,7 @@ pub fn show(edit state: App) {
 }
 
 fn grid(edit state: App, rows: [Row], width: Size) {
-  past = copy state.history
+  past = copy state.version.history
   name_width = width_for_names(past, state.unit, width)
   (first, end) = visible_stages(state, room: width - name_width - gap)
   var columns: List<ui.TableColumn> = [ui.TableColumn { title: "Owner", width: :fixed(name_width) }]
@@ -114,8 +114,8 @@ fn width_for_names(past: History, unit: Unit, width: Size) -> Size {
 // Splits the stages into pages that fit, and returns the range of the one that's selected.
 fn visible_stages(state: App, room: Int) -> (Size, Size) {
   var first: Size = 0, used = 0
-  for at in 0..state.history.stages.size {
-    width = column_width(state.history, at, state.unit) + gap
+  for at in 0..state.version.history.stages.size {
+    width = column_width(state.version.history, at, state.unit) + gap
     if used + width > room {
       if at > state.selected_stage { return (first, at) }
       (first, used) = (at, 0)
@@ -124,7 +124,7 @@ fn visible_stages(state: App, room: Int) -> (Size, Size) {
     used += width
   }
 
-  (first, state.history.stages.size)
+  (first, state.version.history.stages.size)
 }
 
 // No cell is wider than the total.

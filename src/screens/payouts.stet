@@ -30,7 +30,7 @@ pub fn show(edit state: App) {
     state.edit_sale()
   }
 
-  current = state.sale else return ui.column(height: :fill, padding: (2, 1), () => {
+  current = state.version.sale else return ui.column(height: :fill, padding: (2, 1), () => {
     ui.text("Press Enter to type a sale price and date.")
   })
 
@@ -48,7 +48,7 @@ pub fn show(edit state: App) {
 }
 
 fn outcome(edit state: App, current: Sale) {
-  company = state.history.company_on(current.date)
+  company = state.version.history.company_on(current.date)
   settlement = current.settle(company) catch _ {
     ui.text("Nobody has a share or an earned option on that date, so there's nobody to pay.")
     return ui.spacer()
@@ -71,7 +71,7 @@ fn open_grants(edit state: App, payouts: [Payout]) {
 
 fn payouts_and_notes(edit state: App, company: CapTable, settlement: Settlement, date: Date) {
   totals = settlement.totals()
-  later = state.history.entries.count(entry => entry.is_after(date))
+  later = state.version.history.entries.count(entry => entry.is_after(date))
   var unpaid = 0
   for _, holding in company.holdings {
     unpaid += holding.unpaid_options(date, settlement.share_value)
