@@ -2,11 +2,10 @@
 part history_spec, proofs/history
 
 import time { Date }
-import ./amounts { Count, PositiveCount, Usd, nearest_dollar, nearest_tick, ticks_per_cent }
 import ./cap_table { CapTable, Holding }
 import ./entries { Entry, Round, name_key }
 import ./pricing { NewShares, Refusal }
-import ./share_value { Lot, ShareValue }
+import ./share_value { ShareValue }
 
 // `entry_index` is the round's position in the History's entries.
 pub data ClosedRound { entry_index: Size, round: Round, created: NewShares }
@@ -110,30 +109,14 @@ pub fn History.company_on(self, date: Date) -> CapTable {
   company
 }
 
-// A share's price is seldom a whole number of cents, so it's kept as a fraction.
-pub data SharePrice { valuation: Usd, shares: PositiveCount }
-
 // Returns the price that the latest round had set by that stage.
-pub fn History.share_price(self, stage_index: Size) -> SharePrice? {
+pub fn History.share_price(self, stage_index: Size) -> ShareValue? {
   for stage in reverse @stages[..stage_index + 1] {
     if stage.milestone is :round(closed) {
       shares = stage.company.total - closed.created.for_investor
-      return SharePrice { valuation: closed.round.terms.valuation, shares }
+      return ShareValue.average(closed.round.terms.valuation, shares)
     }
   }
 
   none
 }
-
-// Shows what the lots are worth after their exercise costs, to the nearest dollar.
-pub fn SharePrice.net_value_of(self, lots: [Lot]) -> Text {
-  nearest_dollar(ShareValue { ticks: @ticks(), shares: @shares }.paid_for(lots).cents)
-}
-
-pub fn SharePrice.value_of(self, count: Count) -> Text { @net_value_of([Lot { count }]) }
-
-pub fn SharePrice.per_share(self) -> Text {
-  if @ticks() < @shares { "under $0.0001" } else { nearest_tick(@ticks(), @shares) }
-}
-
-fn SharePrice.ticks(self) -> i128 { i128(@valuation.units) * ticks_per_cent }

@@ -1,4 +1,3 @@
-import ./amounts { PositiveMoney }
 import ./fixtures { day, grant_for, round_by, shares_for }
 
 fn in_order() -> List<Entry> {
@@ -59,24 +58,4 @@ test "any entries are taken or refused, without a panic" (entries: List<Entry>, 
   company = history.company_on(date)
   expect company.holdings.values().sum(holding => holding.stake()) + company.reserve
     == company.total
-}
-
-test "any share price is shown to the nearest hundredth of a cent" (
-  valuation: PositiveMoney,
-  shares: PositiveCount,
-) {
-  shown = SharePrice { valuation, shares }.per_share()
-  exact_total = i128(valuation.units) * 100
-  if exact_total < shares {
-    expect shown == "under $0.0001"
-    return
-  }
-
-  var digits: i128 = 0
-  for byte in shown.bytes {
-    if byte.to_digit(10) is some(digit) { digits = digits * 10 + digit }
-  }
-
-  expect shown.cut('.').1?.size == 4
-  expect -i128(shares) < 2 * (digits * shares - exact_total) <= shares
 }

@@ -1,4 +1,4 @@
-// What a common share receives when an amount is divided, and what that leaves for an option.
+// What a share is worth, in a round or a sale, and what that leaves for an option.
 part proofs/share_value
 
 import ./amounts { Count, ExercisePrice, Money, PositiveCount, ticks_per_cent }
@@ -14,7 +14,7 @@ pub fn Lot.cost(self) -> ExactAmount {
 
 pub spec fn count_of(lots: [Lot]) -> Int { lots.sum(lot => lot.count) }
 
-// What one share receives. It's never rounded, so it's kept as the fraction `ticks / shares`.
+// What one share is worth. It's never rounded, so it's kept as the fraction `ticks / shares`.
 pub data ShareValue { ticks: i128, shares: PositiveCount } where ticks >= 0
 
 // What the lots receive in ticks, times `shares`.
@@ -38,6 +38,11 @@ pub spec fn ShareValue.divides(self, cents: Int, lots: [Lot]) -> Bool {
 
 pub fn ShareValue.of_price(price: ExercisePrice) -> ShareValue {
   ShareValue { ticks: price.units, shares: 1 }
+}
+
+// The value at which that many shares are together worth the amount.
+pub fn ShareValue.average(amount: Money, shares: PositiveCount) -> ShareValue {
+  ShareValue { ticks: i128(amount.units) * ticks_per_cent, shares }
 }
 
 // Whether any rise in the value would pay the lots more.

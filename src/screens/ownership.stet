@@ -2,10 +2,11 @@
 import unicode
 import extra/term_ui as ui
 import extra/tui { Style }
-import /src/amounts { counted, dollars, percent, percent_of }
+import /src/amounts { Count, counted, dollars, nearest_dollar, nearest_tick, percent, percent_of }
 import /src/app { App, Unit }
 import /src/cap_table { CapTable, Holding }
-import /src/history { ClosedRound, History, SharePrice, Stage }
+import /src/history { ClosedRound, History, Stage }
+import /src/share_value { Lot, ShareValue }
 import ./notes
 import ./totaled_table
 
@@ -148,8 +149,16 @@ fn cell_text(past: History, at: Size, row: Row, unit: Unit) -> Text {
   match unit {
     :percent => percent_of(count, company.total)
     :shares => count.with_commas()
-    :value => past.share_price(at)?.value_of(count) else "-"
+    :value => past.share_price(at).map(price => worth_text(price, count)) else "-"
   }
+}
+
+fn worth_text(price: ShareValue, count: Count) -> Text {
+  nearest_dollar(price.paid_for([Lot { count }]).cents)
+}
+
+fn price_text(price: ShareValue) -> Text {
+  if price.ticks < price.shares { "under $0.0001" } else { nearest_tick(price.ticks, price.shares) }
 }
 
 fn describe_cell(past: History, at: Size, row: Row) -> Text {
@@ -169,9 +178,9 @@ fn describe_cell(past: History, at: Size, row: Row) -> Text {
   text += if holding is some(held) { describe_holding(held) } else { counted(count, "share") }
 
   price = past.share_price(at) else return text + "."
-  text += ", worth {price.value_of(count)} on paper"
+  text += ", worth {worth_text(price, count)} on paper"
   if holding is some(held) and held.grants.any(grant => grant.exercise_price > 0) {
-    text += ", and {price.net_value_of(held.lots())} after exercise costs"
+    text += ", and {nearest_dollar(price.paid_for(held.lots()).cents)} after exercise costs"
   }
 
   text + "."
@@ -195,13 +204,13 @@ fn describe_stage(past: History, at: Size) -> Text {
   }
 }
 
-fn describe_round(closed: ClosedRound, price: SharePrice) -> Text {
+fn describe_round(closed: ClosedRound, price: ShareValue) -> Text {
   round = closed.round
   added = closed.created.for_reserve
   deal = "{round.name}, {round.date}: {round.investor} pays {dollars(round.terms.investment)} for "
-    + "{counted(closed.created.for_investor, "new share")} at {price.per_share()} each, on a "
+    + "{counted(closed.created.for_investor, "new share")} at {price_text(price)} each, on a "
     + "pre-money valuation of {dollars(round.terms.valuation)}."
   if added == 0 { return "{deal} The reserve needs no new shares." }
   "{deal} The {percent(round.terms.reserve)} reserve takes {added.with_commas()} more, which costs "
-    + "the earlier owners {price.value_of(added)} of that valuation."
+    + "the earlier owners {worth_text(price, added)} of that valuation."
 }

@@ -1,4 +1,4 @@
-import /src/amounts { PositiveMoney, Usd }
+import /src/amounts { PositiveCount, PositiveMoney, Usd }
 import /src/cases { random_case }
 import /src/driver { Driver, down, left, right }
 import /src/example
@@ -80,6 +80,26 @@ test "a huge share price has the right digits" {
   trillions: PositiveMoney = 10_000_000_000_000
   var user = Driver([shares_for("Ada", 3), round_by("Fund", "2025-01-01", trillions, trillions)])
   expect user.press("").contains("$3,333,333,333,333.3333 each")
+}
+
+test "any share price is shown to the nearest hundredth of a cent" (
+  valuation: PositiveMoney,
+  shares: PositiveCount,
+) {
+  shown = price_text(ShareValue.average(valuation, shares))
+  exact_total = i128(valuation.units) * 100
+  if exact_total < shares {
+    expect shown == "under $0.0001"
+    return
+  }
+
+  var digits: i128 = 0
+  for byte in shown.bytes {
+    if byte.to_digit(10) is some(digit) { digits = digits * 10 + digit }
+  }
+
+  expect shown.cut('.').1?.size == 4
+  expect -i128(shares) < 2 * (digits * shares - exact_total) <= shares
 }
 
 test "a stake that hasn't changed is given once" {

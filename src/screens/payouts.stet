@@ -2,10 +2,11 @@
 import time { Date }
 import extra/term_ui as ui
 import extra/tui { Style }
-import /src/amounts { counted, dollars, dollars_and_cents, nearest_tick, percent_of }
+import /src/amounts {
+  counted, dollars, dollars_and_cents, nearest_dollar, nearest_tick, percent_of,
+}
 import /src/app { App, OpenGrants }
 import /src/cap_table { CapTable }
-import /src/history { SharePrice }
 import /src/sale { Payout, Sale, Settlement }
 import /src/share_value { Lot, ShareValue }
 import ./grant_list
@@ -173,8 +174,9 @@ fn explain_choice(settlement: Settlement, totals: Payout) {
 
   ui.text("Investors take {taken}, not {refused}.", style: Style { bold: true })
 
-  average_price = SharePrice { valuation: held.invested, shares: held.preferred }
-  turning_point = average_price.net_value_of(held.lots + [Lot { count: held.preferred }])
+  average_price = ShareValue.average(held.invested, held.preferred)
+  turning_point =
+    nearest_dollar(average_price.paid_for(held.lots + [Lot { count: held.preferred }]).cents)
   ui.text("Their percentage is the greater above a price of about {turning_point}.")
 }
 

@@ -4,6 +4,7 @@ import /src/driver { Driver, clear, dollars_after, left, right }
 import /src/entries { Entry }
 import /src/example
 import /src/fixtures { grant_and_round, grant_for, round_by, shares_for, two_grants }
+import /src/history { Impossible }
 import /src/model { as_seen, Company, Proceeds, cents_text, live, percent_text }
 
 test "typing a price and a date shows the payouts" {
@@ -182,7 +183,7 @@ fn check_turning_point(screen: Str, company: Company) {
 
 test "every cell of a sale, and the investors' choice, is the model's" {
   (entered, offer) = random_case(u32(each(0..200)))
-  company = live(entered, offer.date).at_sale catch history.Impossible(_) { return }
+  company = live(entered, offer.date).at_sale catch Impossible(_) { return }
   price = offer.price.units
   var user = Driver(entered, size: (100, 24))
   screen = user.press("p{cents_text(price)}\r{offer.date}\r")
