@@ -1,5 +1,5 @@
 // Who gets what when the company is sold.
-part sale_rules, proofs/sale
+part sale_spec, proofs/sale
 
 import time { Date }
 import ./amounts { Count, ExercisePrice, Money, Usd, ticks_per_cent }
@@ -27,8 +27,6 @@ pub fn Payout.total(self) -> Usd {
 
   @refund + @for_preferred + @for_common
 }
-
-spec fn Payout.cents(self) -> Int { @refund.units + @for_preferred.units + @for_common.units }
 
 // The two amounts between which the investors choose, as one class.
 pub data Choice { money_back: Money, percentage: Money }
@@ -90,20 +88,6 @@ pub type Settlement {
   }
   claim every paid in @payouts { count_of(paid.position.lots) == paid.position.common }
   claim every paid in @payouts { paid.position.common > 0 or paid.for_common == 0 }
-
-spec fn all_lots(payouts: [Payout]) -> [Lot] { payouts.flat_map(paid => paid.position.lots) }
-
-spec fn lots_of(positions: [Position]) -> [Lot] { positions.flat_map(position => position.lots) }
-
-spec fn all_common(payouts: [Payout]) -> Int { payouts.sum(paid => paid.position.common) }
-
-spec fn all_preferred(payouts: [Payout]) -> Int { payouts.sum(paid => paid.position.preferred) }
-
-spec fn all_invested(payouts: [Payout]) -> Int { payouts.sum(paid => paid.position.invested.units) }
-
-spec fn refunded(payouts: [Payout]) -> Int { payouts.sum(paid => paid.refund.units) }
-
-spec fn converted(payouts: [Payout]) -> Int { payouts.sum(paid => paid.for_preferred.units) }
 
 pub fn Settlement.totals(self) -> Payout {
   claim result.cents() == @price.units
@@ -183,23 +167,6 @@ pub fn Sale.settle(self, company: CapTable) -> Settlement {
   prove positions.sum(position => position.invested.units)
     == holdings.sum(holding => holding.invested.units)
   distribute(@price, positions)
-}
-
-spec fn earned_by(holding: Holding, date: Date) -> Int {
-  holding.grants.sum(grant => grant.schedule.earned(grant.options, date))
-}
-
-spec fn is_each_lot_of(lots: [Lot], holding: Holding, date: Date) -> Bool {
-  lots.size == 1 + holding.grants.size
-    and lots[0] == Lot { count: holding.common, exercise_price: 0 }
-    and every i, grant in holding.grants {
-      lots[1 + i].count == grant.schedule.earned(grant.options, date)
-        and lots[1 + i].exercise_price == grant.exercise_price
-    }
-}
-
-spec fn has_nothing_to_sell(holding: Holding, date: Date) -> Bool {
-  holding.common == 0 and holding.preferred == 0 and earned_by(holding, date) == 0
 }
 
 fn position_on(holding: Holding, date: Date) -> Position {
@@ -299,22 +266,6 @@ fn convert(price: Money, lots: [Lot], investors: Lot) -> (ShareValue, Money) {
   (value, Usd.units(Int(value.paid_for([investors]).cents)))
 }
 
-// No running total overflows on the way to a sum that fits.
-proof fn sum_fits(counts: [Int]) {
-  require counts.all(count => count >= 0), counts.sum() <= Int.max_value()
-
-  claim every end in 0..=counts.size { 0 <= counts[..end].sum() <= Int.max_value() }
-}
-
-// Whether `part` is less than a cent from `amount * weight / whole`, and nothing for no weight.
-spec fn is_in_proportion(part: Usd, amount: Int, weight: Int, whole: Int) -> Bool {
-  if weight == 0 {
-    part == 0
-  } else {
-    (part.units - 1) * whole < amount * weight < (part.units + 1) * whole
-  }
-}
-
 fn divide(amount: Money, weights: [Int]) -> List<Usd> {
   require weights.all(weight => weight >= 0)
   proved require amount == 0 or weights.sum() > 0
@@ -329,11 +280,6 @@ fn divide(amount: Money, weights: [Int]) -> List<Usd> {
 
   if amount == 0 { return List.filled(weights.size, Usd(0)) }
   amount.split_by_weights(weights) else panic("a class that holds nothing is owed nothing")
-}
-
-// Whether `part` is less than a cent from what the lots receive at that value.
-spec fn is_paid_at(part: Usd, value: ShareValue, lots: [Lot]) -> Bool {
-  (part.units - 1) * value.cent() < value.owed_to(lots) < (part.units + 1) * value.cent()
 }
 
 fn divide_at(value: ShareValue, amount: Money, positions: [Position]) -> List<Usd> {

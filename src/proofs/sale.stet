@@ -1,6 +1,13 @@
 // Lemmas for the claims of sale.stet.
 part of sale
 
+// No running total overflows on the way to a sum that fits.
+proof fn sum_fits(counts: [Int]) {
+  require counts.all(count => count >= 0), counts.sum() <= Int.max_value()
+
+  claim every end in 0..=counts.size { 0 <= counts[..end].sum() <= Int.max_value() }
+}
+
 proof fn count_by_owner(positions: [Position]) {
   require every position in positions { count_of(position.lots) == position.common }
 

@@ -1,5 +1,52 @@
-// Rules about options that follow from the claims of a Settlement.
+// The terms that the claims of sale.stet use, and the rules that follow from those claims.
 part of sale
+
+spec fn Payout.cents(self) -> Int { @refund.units + @for_preferred.units + @for_common.units }
+
+spec fn all_lots(payouts: [Payout]) -> [Lot] { payouts.flat_map(paid => paid.position.lots) }
+
+spec fn lots_of(positions: [Position]) -> [Lot] { positions.flat_map(position => position.lots) }
+
+spec fn all_common(payouts: [Payout]) -> Int { payouts.sum(paid => paid.position.common) }
+
+spec fn all_preferred(payouts: [Payout]) -> Int { payouts.sum(paid => paid.position.preferred) }
+
+spec fn all_invested(payouts: [Payout]) -> Int { payouts.sum(paid => paid.position.invested.units) }
+
+spec fn refunded(payouts: [Payout]) -> Int { payouts.sum(paid => paid.refund.units) }
+
+spec fn converted(payouts: [Payout]) -> Int { payouts.sum(paid => paid.for_preferred.units) }
+
+spec fn earned_by(holding: Holding, date: Date) -> Int {
+  holding.grants.sum(grant => grant.schedule.earned(grant.options, date))
+}
+
+spec fn is_each_lot_of(lots: [Lot], holding: Holding, date: Date) -> Bool {
+  lots.size == 1 + holding.grants.size
+    and lots[0] == Lot { count: holding.common, exercise_price: 0 }
+    and every i, grant in holding.grants {
+      lots[1 + i].count == grant.schedule.earned(grant.options, date)
+        and lots[1 + i].exercise_price == grant.exercise_price
+    }
+}
+
+spec fn has_nothing_to_sell(holding: Holding, date: Date) -> Bool {
+  holding.common == 0 and holding.preferred == 0 and earned_by(holding, date) == 0
+}
+
+// Whether `part` is less than a cent from `amount * weight / whole`, and nothing for no weight.
+spec fn is_in_proportion(part: Usd, amount: Int, weight: Int, whole: Int) -> Bool {
+  if weight == 0 {
+    part == 0
+  } else {
+    (part.units - 1) * whole < amount * weight < (part.units + 1) * whole
+  }
+}
+
+// Whether `part` is less than a cent from what the lots receive at that value.
+spec fn is_paid_at(part: Usd, value: ShareValue, lots: [Lot]) -> Bool {
+  (part.units - 1) * value.cent() < value.owed_to(lots) < (part.units + 1) * value.cent()
+}
 
 // Apart from an odd cent, an owner gets no more than the share value for each share and exercised
 // option, less what those cost. With none to exercise, they don't get an odd cent either.
