@@ -9,11 +9,11 @@ import ./share_value { Lot, ShareValue, count_of, higher_value_pays_more }
 
 pub data Sale { price: Money, date: Date }
 
-// What an owner brings to a sale. `common` includes the options that have been earned.
+// What an owner brings to a sale.
 pub data Position {
   owner: Text,
-  common: Count,
-  // What `common` is made of: the shares, and then each grant's earned options.
+  common_and_earned: Count,
+  // What that's made of: the common shares, and then each grant's earned options.
   lots: List<Lot>,
   unearned: Count,
   preferred: Count,
@@ -86,14 +86,16 @@ pub type Settlement {
   claim every paid in @payouts {
     is_paid_at(paid.for_common, @share_value, paid.position.lots)
   }
-  claim every paid in @payouts { count_of(paid.position.lots) == paid.position.common }
-  claim every paid in @payouts { paid.position.common > 0 or paid.for_common == 0 }
+  claim every paid in @payouts {
+    count_of(paid.position.lots) == paid.position.common_and_earned
+  }
+  claim every paid in @payouts { paid.position.common_and_earned > 0 or paid.for_common == 0 }
 
 pub fn Settlement.totals(self) -> Payout {
   claim result.cents() == @price.units
   claim result.refund.units == refunded(@payouts)
     and result.for_preferred.units == converted(@payouts)
-  claim result.position.common == all_common(@payouts)
+  claim result.position.common_and_earned == all_common(@payouts)
     and result.position.lots == all_lots(@payouts)
     and result.position.unearned == @payouts.sum(paid => paid.position.unearned)
     and result.position.preferred == all_preferred(@payouts)
@@ -102,7 +104,7 @@ pub fn Settlement.totals(self) -> Payout {
   Payout {
     position: Position {
       owner: "Total",
-      common: @payouts.sum(paid => paid.position.common),
+      common_and_earned: @payouts.sum(paid => paid.position.common_and_earned),
       lots: @payouts.flat_map(paid => paid.position.lots),
       unearned: @payouts.sum(paid => paid.position.unearned),
       preferred: @payouts.sum(paid => paid.position.preferred),
@@ -117,7 +119,7 @@ pub fn Settlement.totals(self) -> Payout {
 // Returns the sale price, in cents, above which earned options with that exercise price receive
 // something. It may be more than a Money can hold. `self` is the total of everyone's positions.
 pub fn Position.break_even(self, exercise_price: ExercisePrice) -> i128 {
-  require @lots.sum(lot => lot.count) == @common
+  require @lots.sum(lot => lot.count) == @common_and_earned
   require @lots.any(lot => lot.count > 0 and lot.exercise_price == exercise_price)
 
   // These are the most whole cents that can be left without the share value passing that price.
@@ -144,7 +146,7 @@ pub fn Sale.settle(self, company: CapTable) -> Settlement {
       position = result.payouts[i].position
       earned = earned_by(holding, @date)
       position.owner == holding.owner
-        and position.common == holding.common + earned
+        and position.common_and_earned == holding.common + earned
         and is_each_lot_of(position.lots, holding, @date)
         and position.unearned == holding.grants.sum(grant => grant.options) - earned
         and position.preferred == holding.preferred
@@ -162,7 +164,7 @@ pub fn Sale.settle(self, company: CapTable) -> Settlement {
   holdings = company.holdings.values()
   prove every holding in holdings { exact_stake(holding) <= company.total }
   positions = holdings.map(holding => position_on(holding, @date))
-  prove positions.sum(position => position.common + position.preferred)
+  prove positions.sum(position => position.common_and_earned + position.preferred)
     <= holdings.sum(holding => exact_stake(holding))
   prove positions.sum(position => position.invested.units)
     == holdings.sum(holding => holding.invested.units)
@@ -173,14 +175,15 @@ fn position_on(holding: Holding, date: Date) -> Position {
   proved require exact_stake(holding) <= Int.max_value()
 
   claim never panics
-  claim result.common + result.preferred <= exact_stake(holding)
-  claim is_each_lot_of(result.lots, holding, date) and count_of(result.lots) == result.common
+  claim result.common_and_earned + result.preferred <= exact_stake(holding)
+  claim is_each_lot_of(result.lots, holding, date)
+    and count_of(result.lots) == result.common_and_earned
 
   prove 0 <= earned_by(holding, date) <= holding.grants.sum(grant => grant.options)
   earned = holding.earned_options(date)
   Position {
     owner: holding.owner,
-    common: holding.common + earned,
+    common_and_earned: holding.common + earned,
     lots: [Lot { count: holding.common }] + holding.grants.map(grant => grant.earned_lot(date)),
     unearned: holding.options() - earned,
     preferred: holding.preferred,
@@ -189,19 +192,23 @@ fn position_on(holding: Holding, date: Date) -> Position {
 }
 
 fn distribute(price: Money, positions: [Position]) -> Settlement {
-  proved require positions.sum(position => position.common + position.preferred) <= Int.max_value()
+  proved require positions.sum(position => position.common_and_earned + position.preferred)
+    <= Int.max_value()
   proved require positions.sum(position => position.invested.units) <= Int.max_value()
-  proved require every position in positions { count_of(position.lots) == position.common }
+  proved require every position in positions {
+    count_of(position.lots) == position.common_and_earned
+  }
 
   claim never panics
-  claim fails == positions.all(position => position.common == 0 and position.preferred == 0)
+  claim fails
+    == positions.all(position => position.common_and_earned == 0 and position.preferred == 0)
   claim if succeeds {
     result.price == price
       and result.payouts.size == positions.size
       and every i in 0..positions.size { result.payouts[i].position == positions[i] }
   }
 
-  common = positions.map(position => Int(position.common))
+  common = positions.map(position => Int(position.common_and_earned))
   preferred = positions.map(position => Int(position.preferred))
   invested = positions.map(position => position.invested.units)
   prove 0 <= common.sum() and 0 <= preferred.sum()
@@ -284,7 +291,9 @@ fn divide(amount: Money, weights: [Int]) -> List<Usd> {
 
 fn divide_at(value: ShareValue, amount: Money, positions: [Position]) -> List<Usd> {
   proved require value.divides(amount.units, lots_of(positions)) and value.is_possible()
-  proved require every position in positions { count_of(position.lots) == position.common }
+  proved require every position in positions {
+    count_of(position.lots) == position.common_and_earned
+  }
 
   claim never panics
   claim result.size == positions.size
@@ -293,7 +302,7 @@ fn divide_at(value: ShareValue, amount: Money, positions: [Position]) -> List<Us
     result[i] >= 0 and is_paid_at(result[i], value, position.lots)
   }
 
-  claim every i, position in positions { position.common > 0 or result[i] == 0 }
+  claim every i, position in positions { position.common_and_earned > 0 or result[i] == 0 }
 
   exact = positions.map(position => value.paid_for(position.lots))
   proof owed_by_owner(value, positions)

@@ -7,7 +7,10 @@ spec fn all_lots(payouts: [Payout]) -> [Lot] { payouts.flat_map(paid => paid.pos
 
 spec fn lots_of(positions: [Position]) -> [Lot] { positions.flat_map(position => position.lots) }
 
-spec fn all_common(payouts: [Payout]) -> Int { payouts.sum(paid => paid.position.common) }
+// Earned options count as common shares here.
+spec fn all_common(payouts: [Payout]) -> Int {
+  payouts.sum(paid => paid.position.common_and_earned)
+}
 
 spec fn all_preferred(payouts: [Payout]) -> Int { payouts.sum(paid => paid.position.preferred) }
 
@@ -93,7 +96,12 @@ pub proof fn free_options_are_paid_like_shares(settlement: Settlement, paid: Pay
 
   claim settlement.choice.percentage.units
     == price * all_preferred(payouts) / (all_common(payouts) + all_preferred(payouts))
-  claim is_in_proportion(paid.for_common, rest, paid.position.common, all_common(payouts))
+  claim is_in_proportion(
+    paid.for_common,
+    rest,
+    paid.position.common_and_earned,
+    all_common(payouts),
+  )
 
   lots = all_lots(payouts)
   all_lots_are_the_owners(payouts)
@@ -109,13 +117,13 @@ pub proof fn free_options_are_paid_like_shares(settlement: Settlement, paid: Pay
     all_preferred(payouts),
     all_common(payouts) + all_preferred(payouts),
   )
-  if paid.position.common > 0 {
-    prove paid.position.common <= all_common(payouts)
+  if paid.position.common_and_earned > 0 {
+    prove paid.position.common_and_earned <= all_common(payouts)
     same_proportion(
       settlement.share_value,
       paid.for_common,
       rest,
-      paid.position.common,
+      paid.position.common_and_earned,
       all_common(payouts),
     )
   }
@@ -128,7 +136,7 @@ spec fn is_free(lots: [Lot]) -> Bool {
 // Earned options receive something in any sale above their break-even price, and in no other.
 pub proof fn break_even_is_exact(settlement: Settlement, total: Position, price: ExercisePrice) {
   require total.lots == all_lots(settlement.payouts)
-  require total.common == all_common(settlement.payouts)
+  require total.common_and_earned == all_common(settlement.payouts)
   require total.preferred == all_preferred(settlement.payouts)
   require total.invested.units == all_invested(settlement.payouts)
   require total.lots.any(lot => lot.count > 0 and lot.exercise_price == price)

@@ -9,9 +9,9 @@ proof fn sum_fits(counts: [Int]) {
 }
 
 proof fn count_by_owner(positions: [Position]) {
-  require every position in positions { count_of(position.lots) == position.common }
+  require every position in positions { count_of(position.lots) == position.common_and_earned }
 
-  claim count_of(lots_of(positions)) == positions.sum(position => position.common)
+  claim count_of(lots_of(positions)) == positions.sum(position => position.common_and_earned)
 
   if not positions.is_empty() { count_by_owner(positions[..positions.size - 1]) }
 }
@@ -41,7 +41,9 @@ proof fn same_lots(payouts: [Payout], positions: [Position]) {
 }
 
 proof fn all_lots_are_the_owners(payouts: [Payout]) {
-  require every paid in payouts { count_of(paid.position.lots) == paid.position.common }
+  require every paid in payouts {
+    count_of(paid.position.lots) == paid.position.common_and_earned
+  }
 
   claim count_of(all_lots(payouts)) == all_common(payouts)
   claim if payouts.all(paid => is_free(paid.position.lots)) { is_free(all_lots(payouts)) }

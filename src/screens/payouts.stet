@@ -136,7 +136,7 @@ fn cell_text(payout: Payout, column: Column, totals: Payout) -> Text {
   position = payout.position
   match column {
     :owner => position.owner
-    :paid_shares => count_or_dash(position.common + position.preferred)
+    :paid_shares => count_or_dash(position.common_and_earned + position.preferred)
     :unearned => count_or_dash(position.unearned)
     :refund => if payout.refund == 0 { "-" } else { dollars_and_cents(payout.refund) }
     :payout => dollars_and_cents(payout.total())
