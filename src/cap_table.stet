@@ -3,7 +3,7 @@ import time { Date }
 import ./amounts { Count, Money, ticks_per_cent }
 import ./entries { Entry, Grant, Round, Shares, name_key }
 import ./pricing { NewShares, Refusal, add_counts }
-import ./share_value { Lot, ShareValue }
+import ./share_value { Lot }
 
 // All that one owner has. `preferred` is the shares that were bought in rounds, for `invested`.
 pub data Holding {
@@ -18,15 +18,6 @@ pub fn Holding.options(self) -> Int { @grants.sum(grant => grant.options) }
 
 pub fn Holding.earned_options(self, date: Date) -> Int {
   @grants.sum(grant => grant.schedule.earned(grant.options, date))
-}
-
-// The earned options that receive nothing at that share value.
-pub fn Holding.unpaid_options(self, date: Date, value: ShareValue) -> Int {
-  @grants.sum(grant => if value.is_above(grant.exercise_price) {
-    0
-  } else {
-    grant.earned_lot(date).count
-  })
 }
 
 // A stake counts every option, whether or not it has been earned.

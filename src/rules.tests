@@ -52,7 +52,7 @@ fn compare_sale(past: History, sale: Sale, at_sale: Company) {
 
   for vesting in at_sale.vestings {
     if vesting.earned() == 0 { continue }
-    cents = Int(settlement.totals().position.break_even(vesting.grant.exercise_price))
+    cents = Int(settlement.break_even(vesting.grant.exercise_price))
     expect not at_sale.pays(vesting.grant, cents) and at_sale.pays(vesting.grant, cents + 1)
   }
 }

@@ -2,9 +2,9 @@
 part sale_spec, proofs/sale
 
 import time { Date }
-import ./amounts { Count, ExercisePrice, Money, Usd, ticks_per_cent }
+import ./amounts { Count, ExercisePrice, Money, PositiveCount, Usd, ticks_per_cent }
 import ./cap_table { CapTable, Holding, exact_stake }
-import ./rounding { odd_cents_are_few, round_to_total }
+import ./rounding { ExactAmount, odd_cents_are_few, round_to_total }
 import ./share_value { Lot, ShareValue, count_of, higher_value_pays_more }
 
 pub data Sale { price: Money, date: Date }
@@ -19,6 +19,12 @@ pub data Position {
   preferred: Count,
   invested: Money,
 }
+
+fn Position.earned_lots(self) -> [Lot] { @lots[1..] }
+
+// Everyone's positions together, which is all that the investors' choice depends on, besides the
+// price.
+data Sellers { lots: List<Lot>, preferred: Count, invested: Money }
 
 pub data Payout { position: Position, refund: Usd, for_preferred: Usd, for_common: Usd }
 
@@ -37,6 +43,7 @@ pub fn Choice.takes_percentage(self) -> Bool { @percentage > @money_back }
 // The rules about money are on this type, so that they hold for whatever the screen is given.
 pub type Settlement {
   pub readonly price: Money,
+  sellers: Sellers,
   pub readonly choice: Choice,
   // What a share would receive if the investors' were common, which sets their percentage.
   converted_value: ShareValue,
@@ -44,6 +51,9 @@ pub type Settlement {
   pub readonly share_value: ShareValue,
   pub readonly payouts: List<Payout>,
 }
+  claim identical(@sellers.lots, all_lots(@payouts))
+    and @sellers.preferred == all_preferred(@payouts)
+    and @sellers.invested.units == all_invested(@payouts)
   // Payouts add up exactly to the proceeds, and none is negative.
   claim @payouts.sum(paid => paid.cents()) == @price.units
   claim every paid in @payouts {
@@ -91,6 +101,7 @@ pub type Settlement {
   }
   claim every paid in @payouts { paid.position.common_and_earned > 0 or paid.for_common == 0 }
 
+// The last row of the payouts.
 pub fn Settlement.totals(self) -> Payout {
   claim result.cents() == @price.units
   claim result.refund.units == refunded(@payouts)
@@ -105,10 +116,10 @@ pub fn Settlement.totals(self) -> Payout {
     position: Position {
       owner: "Total",
       common_and_earned: @payouts.sum(paid => paid.position.common_and_earned),
-      lots: @payouts.flat_map(paid => paid.position.lots),
+      lots: @sellers.lots,
       unearned: @payouts.sum(paid => paid.position.unearned),
-      preferred: @payouts.sum(paid => paid.position.preferred),
-      invested: @payouts.sum(paid => paid.position.invested),
+      preferred: @sellers.preferred,
+      invested: @sellers.invested,
     },
     refund: @payouts.sum(paid => paid.refund),
     for_preferred: @payouts.sum(paid => paid.for_preferred),
@@ -116,17 +127,32 @@ pub fn Settlement.totals(self) -> Payout {
   }
 }
 
+// How many earned options receive nothing, since their exercise price isn't below the share value.
+pub fn Settlement.unpaid_options(self) -> Int {
+  @payouts.sum(paid => paid.position.earned_lots().sum(lot => {
+    if @share_value.is_above(lot.exercise_price) { 0 } else { lot.count }
+  }))
+}
+
+// Returns the sale price at which the investors' percentage ties with their money back, before any
+// rounding, or none if there are no investors.
+pub fn Settlement.turning_point(self) -> ExactAmount? {
+  // The two tie when each investor share receives what one cost on average. A percentage is paid at
+  // the same value as every other share, so the price is what they all receive at that value.
+  count = try PositiveCount.of(@sellers.preferred)
+  ShareValue.average(@sellers.invested, count).paid_for(@sellers.lots + [Lot { count }])
+}
+
 // Returns the sale price, in cents, above which earned options with that exercise price receive
-// something. It may be more than a Money can hold. `self` is the total of everyone's positions.
-pub fn Position.break_even(self, exercise_price: ExercisePrice) -> i128 {
-  require @lots.sum(lot => lot.count) == @common_and_earned
-  require @lots.any(lot => lot.count > 0 and lot.exercise_price == exercise_price)
+// something. It may be more than a Money can hold.
+pub fn Settlement.break_even(self, exercise_price: ExercisePrice) -> i128 {
+  require @sellers.lots.any(lot => lot.count > 0 and lot.exercise_price == exercise_price)
 
   // These are the most whole cents that can be left without the share value passing that price.
-  rest = ShareValue.of_price(exercise_price).paid_for(@lots).cents
-  converted_value = ShareValue.highest_within(rest * ticks_per_cent, @lots)
-  percentage = converted_value.paid_for([Lot { count: @preferred }]).cents
-  rest + max(percentage, i128(@invested.units))
+  rest = ShareValue.of_price(exercise_price).paid_for(@sellers.lots).cents
+  converted_value = ShareValue.highest_within(rest * ticks_per_cent, @sellers.lots)
+  percentage = converted_value.paid_for([Lot { count: @sellers.preferred }]).cents
+  rest + max(percentage, i128(@sellers.invested.units))
 }
 
 // Nobody has a share or an earned option.
@@ -253,7 +279,8 @@ fn distribute(price: Money, positions: [Position]) -> Settlement {
   prove all_common(payouts) == common.sum()
   prove all_preferred(payouts) == preferred.sum()
   prove all_invested(payouts) == invested.sum()
-  Settlement { price, choice, converted_value, share_value, payouts }
+  sellers = Sellers { lots, preferred: investors.count, invested: Usd.units(invested.sum()) }
+  Settlement { price, sellers, choice, converted_value, share_value, payouts }
 }
 
 // Returns the share value if the investors' shares are counted as common, and what those receive.

@@ -116,9 +116,20 @@ test "if nobody has shares, the cheapest options are paid, however low the price
 
 test "a grant breaks even at the same price, whatever the sale's is" {
   price = Usd(each(0, 4_000_000, 9_900_000))
-  expect settled(two_grants(), price).totals().position.break_even(1) == 900_000_00
-  expect settled(two_grants(), price).totals().position.break_even(12) == 11_900_000_00
-  expect settled(grant_and_round(), price).totals().position.break_even(3) == 4_100_000_00
+  expect settled(two_grants(), price).break_even(1) == 900_000_00
+  expect settled(two_grants(), price).break_even(12) == 11_900_000_00
+  expect settled(grant_and_round(), price).break_even(3) == 4_100_000_00
+}
+
+test "the investors' turning point is where their two amounts tie, whatever the sale's price is" {
+  price = Usd(each(0, 4_000_000, 9_900_000))
+  expect settled(grant_and_round(), price).turning_point()?.rounded() == 9_700_000
+  expect settled(two_grants(), price).turning_point() is none
+}
+
+test "earned options that receive nothing are counted, and shares never are" {
+  (price, unpaid) = each((0, 200_000), (900_000, 200_000), (9_900_000, 100_000), (20_700_000, 0))
+  expect settled(two_grants(), Usd(price)).unpaid_options() == unpaid
 }
 
 test "the cent that investors lose by rounding can be what pays an option" {
@@ -129,7 +140,7 @@ test "the cent that investors lose by rounding can be what pays an option" {
   ]
 
   // Fund's million shares would be worth $1,005,000 at the exercise price.
-  expect settled(entries, 0).totals().position.break_even(1.005) == 1_000_001_00
+  expect settled(entries, 0).break_even(1.005) == 1_000_001_00
   expect not settled(entries, 1_000_001).share_value.is_above(1.005)
   expect settled(entries, 1_000_001.01).share_value.is_above(1.005)
 }
@@ -161,7 +172,7 @@ test "any company can be sold for any price, without a panic" (entries: List<Ent
   expect settlement.payouts.sum(payout => payout.total()) == sale.price
   for lot in settlement.totals().position.lots {
     if lot.count == 0 { continue }
-    expect (sale.price.units > settlement.totals().position.break_even(lot.exercise_price))
+    expect (sale.price.units > settlement.break_even(lot.exercise_price))
       == settlement.share_value.is_above(lot.exercise_price)
   }
 }

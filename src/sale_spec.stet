@@ -134,23 +134,21 @@ spec fn is_free(lots: [Lot]) -> Bool {
 }
 
 // Earned options receive something in any sale above their break-even price, and in no other.
-pub proof fn break_even_is_exact(settlement: Settlement, total: Position, price: ExercisePrice) {
-  require total.lots == all_lots(settlement.payouts)
-  require total.common_and_earned == all_common(settlement.payouts)
-  require total.preferred == all_preferred(settlement.payouts)
-  require total.invested.units == all_invested(settlement.payouts)
-  require total.lots.any(lot => lot.count > 0 and lot.exercise_price == price)
+pub proof fn break_even_is_exact(settlement: Settlement, price: ExercisePrice) {
+  require all_lots(settlement.payouts).any(lot => lot.count > 0 and lot.exercise_price == price)
 
-  claim settlement.share_value.is_above(price) == (settlement.price.units > total.break_even(price))
+  claim settlement.share_value.is_above(price)
+    == (settlement.price.units > settlement.break_even(price))
 
-  lots = total.lots
+  sellers = settlement.sellers
+  lots = sellers.lots
   all_lots_are_the_owners(settlement.payouts)
   at_price = ShareValue.of_price(price)
   rest = at_price.paid_for(lots).cents
   left = settlement.price.units - refunded(settlement.payouts) - converted(settlement.payouts)
   passes_price_above_rest(settlement.share_value, price, lots, left, rest)
 
-  investors = Lot { count: total.preferred }
+  investors = Lot { count: sellers.preferred }
   prove rest * 100 <= i128(1) << 126 by { owed_is_at_most_the_value(at_price, lots) }
   turning = ShareValue.highest_within(rest * 100, lots)
   percentage_is_within_price(settlement.converted_value, settlement.price.units, lots, investors)
@@ -163,5 +161,5 @@ pub proof fn break_even_is_exact(settlement: Settlement, total: Position, price:
   prove turning.ticks <= price.units * turning.shares
   prove turning.is_possible()
   prove turning.paid_for([investors]).cents == percentage
-  prove total.break_even(price) == rest + max(percentage, total.invested.units)
+  prove settlement.break_even(price) == rest + max(percentage, sellers.invested.units)
 }

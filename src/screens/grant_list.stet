@@ -7,8 +7,8 @@ import /src/app { OpenGrants }
 import /src/cap_table { CapTable }
 import /src/entries { name_key }
 import /src/rounding { ExactAmount }
-import /src/sale { Position, Settlement }
-import /src/share_value { Lot, ShareValue }
+import /src/sale { Settlement }
+import /src/share_value { Lot }
 
 // The amounts can be too wide to share a line, so they're in sentences, which wrap.
 const columns = [
@@ -21,12 +21,11 @@ pub fn show(edit open: OpenGrants, company: CapTable, settlement: Settlement, da
   grants = holding.grants
   if grants.is_empty() { return no_grants(open.owner) }
 
-  total = settlement.totals().position
   ui.text("{open.owner}'s grants", style: Style { bold: true })
   open.selected = ui.table_list("grants", columns, grants.size, open.selected, (row, column) => {
     grant = grants[row]
     if column == 0 { return ui.text("{grant.schedule.start}") }
-    ui.text(describe(grant.earned_lot(date), settlement.share_value, total))
+    ui.text(describe(grant.earned_lot(date), settlement))
   })
 }
 
@@ -35,13 +34,13 @@ fn no_grants(owner: Str) {
   ui.spacer()
 }
 
-fn describe(earned: Lot, value: ShareValue, total: Position) -> Text {
+fn describe(earned: Lot, settlement: Settlement) -> Text {
   price = earned.exercise_price
   text = "{counted(earned.count, "earned option")}, exercise price {fine_dollars(price)}\n"
     + "Costs {nearest_cent(earned.cost())} to exercise, and receives "
-    + "{nearest_cent(value.paid_for([earned]))} after that."
+    + "{nearest_cent(settlement.share_value.paid_for([earned]))} after that."
   if earned.count == 0 { return text }
-  "{text}\nReceives something above a sale price of {nearest_dollar(total.break_even(price))}."
+  "{text}\nReceives something above a sale price of {nearest_dollar(settlement.break_even(price))}."
 }
 
 fn nearest_cent(amount: ExactAmount) -> Text { dollars_and_cents(amount.rounded()) }

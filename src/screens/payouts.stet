@@ -3,12 +3,11 @@ import time { Date }
 import extra/term_ui as ui
 import extra/tui { Style }
 import /src/amounts {
-  counted, dollars, dollars_and_cents, nearest_dollar, nearest_tick, percent_of,
+  Money, counted, dollars, dollars_and_cents, nearest_dollar, nearest_tick, percent_of,
 }
 import /src/app { App, OpenGrants }
-import /src/cap_table { CapTable }
 import /src/sale { Payout, Sale, Settlement }
-import /src/share_value { Lot, ShareValue }
+import /src/share_value { ShareValue }
 import ./grant_list
 import ./notes
 import ./totaled_table
@@ -58,7 +57,7 @@ fn outcome(edit state: App, current: Sale) {
   if edit state.open_grants is some(open) {
     grant_list.show(edit open, company, settlement, current.date)
   } else {
-    payouts_and_notes(edit state, company, settlement, current.date)
+    payouts_and_notes(edit state, settlement, company.reserve, current.date)
     if ui.is_pressed(:char('o'), help: "grants") { open_grants(edit state, settlement.payouts) }
   }
 }
@@ -70,21 +69,16 @@ fn open_grants(edit state: App, payouts: [Payout]) {
   }
 }
 
-fn payouts_and_notes(edit state: App, company: CapTable, settlement: Settlement, date: Date) {
+fn payouts_and_notes(edit state: App, settlement: Settlement, ungranted: Int, date: Date) {
   totals = settlement.totals()
   later = state.version.history.entries.count(entry => entry.is_after(date))
-  var unpaid = 0
-  for _, holding in company.holdings {
-    unpaid += holding.unpaid_options(date, settlement.share_value)
-  }
-
   ui.with_size((width, height) => {
     state.selected_payout = payout_table(settlement.payouts, totals, state.selected_payout, width)
     notes.show(height, () => {
       if later > 0 { warn_of_later_entries(later) }
-      if totals.position.preferred > 0 { explain_choice(settlement, totals) }
-      explain_share_value(settlement.share_value, unpaid)
-      explain_options(totals.position.unearned, company.reserve)
+      explain_choice(settlement, totals.position.invested)
+      explain_share_value(settlement.share_value, settlement.unpaid_options())
+      explain_options(totals.position.unearned, ungranted)
     })
   })
 }
@@ -155,13 +149,13 @@ fn warn_of_later_entries(count: Int) {
   )
 }
 
-fn explain_choice(settlement: Settlement, totals: Payout) {
+fn explain_choice(settlement: Settlement, invested: Money) {
+  turning_point = settlement.turning_point() else return  // There are no investors.
   choice = settlement.choice
-  held = totals.position
   part = percent_of(choice.percentage.units, settlement.price.units)
   percentage = "their {part} ({dollars(choice.percentage)})"
-  money_back = if choice.money_back < held.invested {
-    "all that there is toward their {dollars(held.invested)}"
+  money_back = if choice.money_back < invested {
+    "all that there is toward their {dollars(invested)}"
   } else {
     "their money back ({dollars(choice.money_back)})"
   }
@@ -173,11 +167,9 @@ fn explain_choice(settlement: Settlement, totals: Payout) {
   }
 
   ui.text("Investors take {taken}, not {refused}.", style: Style { bold: true })
-
-  average_price = ShareValue.average(held.invested, held.preferred)
-  turning_point =
-    nearest_dollar(average_price.paid_for(held.lots + [Lot { count: held.preferred }]).cents)
-  ui.text("Their percentage is the greater above a price of about {turning_point}.")
+  ui.text(
+    "Their percentage is the greater above a price of about {nearest_dollar(turning_point.cents)}."
+  )
 }
 
 fn explain_share_value(value: ShareValue, unpaid: Int) {
