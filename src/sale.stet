@@ -22,8 +22,7 @@ pub data Position {
 
 fn Position.earned_lots(self) -> [Lot] { @lots[1..] }
 
-// Everyone's positions together, which is all that the investors' choice depends on, besides the
-// price.
+// Everyone's positions together. The investors' choice depends only on these and the price.
 data Sellers { lots: List<Lot>, preferred: Count, invested: Money }
 
 pub data Payout { position: Position, refund: Usd, for_preferred: Usd, for_common: Usd }
@@ -39,6 +38,15 @@ pub data Choice { money_back: Money, percentage: Money }
 
 // At a tie they take their money back, so that none of them makes a loss while another gains.
 pub fn Choice.takes_percentage(self) -> Bool { @percentage > @money_back }
+
+// The investors are paid one of these two, and the other is zero.
+fn Choice.refund(self) -> Money {
+  if @takes_percentage() { 0 } else { @money_back }
+}
+
+fn Choice.for_preferred(self) -> Money {
+  if @takes_percentage() { @percentage } else { 0 }
+}
 
 // The rules about money are on this type, so that they hold for whatever the screen is given.
 pub type Settlement {
@@ -218,12 +226,7 @@ fn position_on(holding: Holding, date: Date) -> Position {
 }
 
 fn distribute(price: Money, positions: [Position]) -> Settlement {
-  proved require positions.sum(position => position.common_and_earned + position.preferred)
-    <= Int.max_value()
-  proved require positions.sum(position => position.invested.units) <= Int.max_value()
-  proved require every position in positions {
-    count_of(position.lots) == position.common_and_earned
-  }
+  proved require can_be_counted(positions)
 
   claim never panics
   claim fails
@@ -234,70 +237,72 @@ fn distribute(price: Money, positions: [Position]) -> Settlement {
       and every i in 0..positions.size { result.payouts[i].position == positions[i] }
   }
 
-  common = positions.map(position => Int(position.common_and_earned))
-  preferred = positions.map(position => Int(position.preferred))
-  invested = positions.map(position => position.invested.units)
-  prove 0 <= common.sum() and 0 <= preferred.sum()
-  prove common.sum() + preferred.sum() <= Int.max_value()
-  proof sum_fits(preferred)
-  proof sum_fits(invested)
-  investors = Lot { count: preferred.sum() }
-  money_back: Money = min(price, Usd.units(invested.sum()))
-  if investors.count == 0 and common.all(count => count == 0) { fail NobodyToPay {} }
+  sellers = Sellers(positions)
+  if sellers.preferred == 0 and sellers.lots.all(lot => lot.count == 0) { fail NobodyToPay {} }
 
-  lots = positions.flat_map(position => position.lots)
-  proof count_by_owner(positions)
-  prove count_of(lots) == common.sum()
-  (converted_value, percentage) = convert(price, lots, investors)
-  choice = Choice { money_back, percentage }
-  to_refund: Money = if choice.takes_percentage() { 0 } else { choice.money_back }
-  to_preferred: Money = if choice.takes_percentage() { choice.percentage } else { 0 }
+  // The investors choose, and are paid first.
+  (choice, converted_value) = sellers.choice_at(price)
+  refunds = divide(choice.refund(), positions.map(position => position.invested.units))
+  for_preferred = divide(choice.for_preferred(), positions.map(position => Int(position.preferred)))
 
-  prove if common.sum() == 0 { choice.percentage == price }
-  prove if preferred.sum() == 0 { choice.percentage == 0 }
-  refunds = divide(to_refund, invested)
-  for_preferred = divide(to_preferred, preferred)
-  rest: Money = price - to_refund - to_preferred
-  share_value = ShareValue.paying_out(rest, lots)
+  // The rest goes to common shares and earned options, at one share value.
+  rest: Money = price - choice.refund() - choice.for_preferred()
+  share_value = ShareValue.paying_out(rest, sellers.lots)
   for_common = divide_at(share_value, rest, positions)
-  var payouts = List<Payout>()
-  for i, position in positions {
-    payouts.push(Payout {
-      position,
-      refund: refunds[i],
-      for_preferred: for_preferred[i],
-      for_common: for_common[i],
-    })
-  }
 
-  prove payouts.sum(paid => paid.refund.units) == to_refund.units
-  prove payouts.sum(paid => paid.for_preferred.units) == to_preferred.units
-  prove payouts.sum(paid => paid.for_common.units)
-    == price.units - to_refund.units - to_preferred.units
-  proof same_lots(payouts, positions)
-  prove identical(all_lots(payouts), lots)
-  prove all_common(payouts) == common.sum()
-  prove all_preferred(payouts) == preferred.sum()
-  prove all_invested(payouts) == invested.sum()
-  sellers = Sellers { lots, preferred: investors.count, invested: Usd.units(invested.sum()) }
+  payouts = List.filled_by(positions.size, i => Payout {
+    position: positions[i],
+    refund: refunds[i],
+    for_preferred: for_preferred[i],
+    for_common: for_common[i],
+  })
+
+  proof payouts_add_up(payouts, positions, refunds, for_preferred, for_common)
   Settlement { price, sellers, choice, converted_value, share_value, payouts }
 }
 
-// Returns the share value if the investors' shares are counted as common, and what those receive.
-fn convert(price: Money, lots: [Lot], investors: Lot) -> (ShareValue, Money) {
-  proved require investors.exercise_price == 0
-  proved require 0 < count_of(lots) + investors.count <= Int.max_value()
+fn Sellers.new(positions: [Position]) -> Sellers {
+  proved require can_be_counted(positions)
 
   claim never panics
-  claim result.0.divides(price.units, lots + [investors])
-  claim result.1.units == investors.count * result.0.ticks / result.0.cent()
-  claim result.1 <= price
-  claim if count_of(lots) == 0 { result.1 == price }
-  claim if investors.count == 0 { result.1 == 0 }
+  claim identical(result.lots, lots_of(positions))
+  claim count_of(result.lots) == positions.sum(position => position.common_and_earned)
+  claim result.preferred == positions.sum(position => position.preferred)
+  claim result.invested.units == positions.sum(position => position.invested.units)
+  claim count_of(result.lots) + result.preferred <= Int.max_value()
 
-  value = ShareValue.paying_out(price, lots + [investors])
-  proof percentage_is_within_price(value, price.units, lots, investors)
-  (value, Usd.units(Int(value.paid_for([investors]).cents)))
+  preferred = positions.map(position => Int(position.preferred))
+  invested = positions.map(position => position.invested.units)
+  proof count_by_owner(positions)
+  prove 0 <= count_of(lots_of(positions)) and 0 <= preferred.sum()
+  prove count_of(lots_of(positions)) + preferred.sum() <= Int.max_value()
+  proof sum_fits(preferred)
+  proof sum_fits(invested)
+  Sellers {
+    lots: positions.flat_map(position => position.lots),
+    preferred: preferred.sum(),
+    invested: Usd.units(invested.sum()),
+  }
+}
+
+// Also returns the share value if the investors' shares are counted as common, which sets their
+// percentage.
+fn Sellers.choice_at(self, price: Money) -> (Choice, ShareValue) {
+  proved require 0 < count_of(@lots) + @preferred <= Int.max_value()
+
+  claim never panics
+  claim result.0.money_back == min(price, @invested)
+  claim result.1.divides(price.units, @lots + [Lot { count: @preferred }])
+  claim result.0.percentage.units == @preferred * result.1.ticks / result.1.cent()
+  claim result.0.percentage <= price
+  claim if count_of(@lots) == 0 { result.0.percentage == price }
+  claim if @preferred == 0 { result.0.percentage == 0 }
+
+  investors = Lot { count: @preferred }
+  value = ShareValue.paying_out(price, @lots + [investors])
+  proof percentage_is_within_price(value, price.units, @lots, investors)
+  percentage = Usd.units(Int(value.paid_for([investors]).cents))
+  (Choice { money_back: min(price, @invested), percentage }, value)
 }
 
 fn divide(amount: Money, weights: [Int]) -> List<Usd> {

@@ -20,6 +20,13 @@ spec fn refunded(payouts: [Payout]) -> Int { payouts.sum(paid => paid.refund.uni
 
 spec fn converted(payouts: [Payout]) -> Int { payouts.sum(paid => paid.for_preferred.units) }
 
+// Whether the positions' totals fit in an Int, and each one's lots add up to its count.
+spec fn can_be_counted(positions: [Position]) -> Bool {
+  positions.sum(position => position.common_and_earned + position.preferred) <= Int.max_value()
+    and positions.sum(position => position.invested.units) <= Int.max_value()
+    and every position in positions { count_of(position.lots) == position.common_and_earned }
+}
+
 spec fn earned_by(holding: Holding, date: Date) -> Int {
   holding.grants.sum(grant => grant.schedule.earned(grant.options, date))
 }

@@ -30,6 +30,33 @@ proof fn percentage_is_within_price(value: ShareValue, price: Int, lots: [Lot], 
   claim if count_of(lots) == 0 { investors.count * value.ticks / value.cent() == price }
 }
 
+// The payouts' totals are those of the lists that they were put together from.
+proof fn payouts_add_up(
+  payouts: [Payout],
+  positions: [Position],
+  refunds: [Usd],
+  for_preferred: [Usd],
+  for_common: [Usd],
+) {
+  require payouts.size == positions.size == refunds.size == for_preferred.size == for_common.size
+  require every i, paid in payouts {
+    paid.position == positions[i]
+      and paid.refund == refunds[i]
+      and paid.for_preferred == for_preferred[i]
+      and paid.for_common == for_common[i]
+  }
+
+  claim refunded(payouts) == refunds.sum(part => part.units)
+  claim converted(payouts) == for_preferred.sum(part => part.units)
+  claim payouts.sum(paid => paid.for_common.units) == for_common.sum(part => part.units)
+  claim identical(all_lots(payouts), lots_of(positions))
+  claim all_common(payouts) == positions.sum(position => position.common_and_earned)
+  claim all_preferred(payouts) == positions.sum(position => position.preferred)
+  claim all_invested(payouts) == positions.sum(position => position.invested.units)
+
+  same_lots(payouts, positions)
+}
+
 proof fn same_lots(payouts: [Payout], positions: [Position]) {
   require payouts.size == positions.size, every i, paid in payouts { paid.position == positions[i] }
 
