@@ -59,6 +59,8 @@ pub type Settlement {
   pub readonly share_value: ShareValue,
   pub readonly payouts: List<Payout>,
 }
+  // The sellers are the owners who are listed, and all of their shares can be counted.
+  claim count_of(@sellers.lots) + @sellers.preferred <= Int.max_value()
   claim identical(@sellers.lots, all_lots(@payouts))
     and @sellers.preferred == all_preferred(@payouts)
     and @sellers.invested.units == all_invested(@payouts)
