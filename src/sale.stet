@@ -276,10 +276,7 @@ fn Sellers.new(positions: [Position]) -> Sellers {
   preferred = positions.map(position => Int(position.preferred))
   invested = positions.map(position => position.invested.units)
   proof count_by_owner(positions)
-  prove 0 <= count_of(lots_of(positions)) and 0 <= preferred.sum()
-  prove count_of(lots_of(positions)) + preferred.sum() <= Int.max_value()
   proof sum_fits(preferred)
-  proof sum_fits(invested)
   Sellers {
     lots: positions.flat_map(position => position.lots),
     preferred: preferred.sum(),

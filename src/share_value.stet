@@ -79,6 +79,7 @@ pub fn ShareValue.highest_within(ticks: i128, lots: [Lot]) -> ShareValue {
   // that would make a loss, which lowers the value, until none does.
   var limit = i128.max_value()
   loop {
+    // Some lot is always left in, so there are shares to divide by.
     invariant limit >= 0 and count_up_to(lots, limit) > 0
 
     // The next value is never above the limit, so no option that was left out comes back.
