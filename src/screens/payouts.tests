@@ -20,6 +20,21 @@ test "typing a price and a date shows the payouts" {
   expect screen.contains("This leaves out 3 entries dated after the sale.")
 }
 
+test "the sale in README.md runs as it's shown there" {
+  var user = Driver([])
+  expect user.press("ep15m\r2027-01-08\r").contains(
+    "A sale for $15,000,000 on 2027-01-08 Owner Shares Unearned Money back Total payout Of sale "
+      + "Ada 4,000,000 - - $2,882,882.88 19.22% "
+      + "Ben 2,760,000 - - $1,989,189.19 13.26% "
+      + "Chen 140,000 100,000 - $100,900.90 0.67% "
+      + "Acorn Fund 2,000,000 - $2,000,000.00 $2,000,000.00 13.33% "
+      + "Dana 37,500 82,500 - $27,027.03 0.18% "
+      + "Birch Capital 3,619,047 - $8,000,000.00 $8,000,000.00 53.33% "
+      + "Eli - 60,000 - $0.00 0.00% "
+      + "Total 12,556,547 242,500 $10,000,000.00 $15,000,000.00 100.00%"
+  )
+}
+
 test "a small sale shows each investor's refund" {
   var user = Driver(example.all_entries())
   screen = user.press("p15m\r\r")
