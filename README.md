@@ -73,12 +73,12 @@ NOTES.md has the finer rules.
 - **The table.** Shares are whole numbers that add up to the total. Entries take effect in date order, each owner has what was entered in their name, and no entry takes a share from anyone. A round's investor gets every whole share that the money buys, and the reserve is at least what was required.
 - **Options.** None is earned before the cliff, all are by the end, and an earned one stays earned. Unearned and ungranted options receive nothing.
 - **A sale.** The payouts add up exactly to the price, and none is negative. The investors get the greater of their money back and their percentage, and never both. Each owner's part follows the rules above to within a cent, and the price above which a grant receives something is exact.
-- **Your work.** Changing one entry keeps the others, and every change can be undone. A change counts as unsaved until a write succeeds, and gets a last try when you quit or make a copy. A save writes only the file that you're in, and a copy is only written as a new file.
+- **Your work.** Changing one entry keeps the others, and every change since the program started can be undone. A change counts as unsaved until a write succeeds, and gets a last try when you quit or make a copy. A save writes only the file that you're in, and a copy is only written as a new file.
 
 The proofs cover calculations that finish. Pricing a round, earning options and settling a sale are also proved never to crash.
 
 ## What's only tested
 `stet test --scripts` runs the tests.
-- **The screens.** The proofs start at an entry or a sale, and end at its numbers. Reading what you type, deciding which names are one owner, and choosing and drawing those numbers are only tested.
+- **The screens.** The proofs start at an entry or a sale, and end at its numbers. Reading what you type, acting on the selected row, deciding which names are one owner, and asking for and drawing the right numbers are only tested.
 - **The finer amounts.** Odd cents, values on paper, the count of options that receive nothing and the investors' turning point are compared with a slow model, as is every cell of the grid and the payouts.
 - **The files.** Tests on a simulated machine check that a file or a copy opens with the same table, even after a kill or a failing disk, and that working in a copy leaves the old file alone. Noticing another window's change and judging that a file is private are only tested too. It's proved that no later save writes a file that was found changed, and that a file judged private has a private copy.

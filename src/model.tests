@@ -1,6 +1,6 @@
-// A slow model of the whole path from entries to payouts, written from SPEC.md and NOTES.md. It
-// lives through one day at a time, and counts one share at a time. It must call none of the
-// program's rules, or a slip in one would be in both.
+// A slow model of the whole path from entries to payouts, written from SPEC.md, README.md and
+// NOTES.md. It lives through one day at a time, and counts one share at a time. It must call none
+// of the program's rules, or a slip in one would be in both.
 import time { Date }
 import ./entries { Entry, Grant, Round, Shares }
 import ./history { Impossible }
